@@ -1,0 +1,15 @@
+# Notes
+
+## Open questions about the spec
+- **What does the size limit measure?** It's taken as the most members in a group, and is off by default. The length of the list is bounded by a separate option, `max_steps`.
+- **May a draw go over the size limit when nothing smaller is up?** It doesn't. It fails, and the failure holds a larger group that's up, which the caller may use.
+- **Must two write groups overlap?** The spec only refuses a read group and a write group that miss each other, so two writes may. `find_miss(writes, writes)` checks it for a protocol that needs it.
+
+## Rules that must always hold
+1. A group that I draw satisfies its rule.
+2. A group that I draw has no member that I marked as down.
+3. A read never misses a write. Rules that allow it are refused with such a pair, whatever the size limit.
+4. Each side's probabilities add up to exactly one.
+5. I'm never told that there's no quorum while the replicas that are up satisfy the rule.
+6. The list has every minimal group within the size limit, once, and nothing else.
+7. The reported loads are what the draws cause, and no choice of probabilities beats the reported bound.
