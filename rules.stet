@@ -1,0 +1,34 @@
+// The rules that say which groups of replicas are sufficient.
+
+part of quorum
+
+// Rules nest freely, and may name a replica more than once.
+pub type Rule = replica(Text) | all_of(List<Rule>) | any_of(List<Rule>) | at_least(Int, List<Rule>)
+
+// What a rule means. Every claim about a group is stated in these terms.
+pub spec fn satisfies(group: [Text], rule: Rule) -> Bool {
+  match rule {
+    :replica(name) => group.has(name)
+    :all_of(parts) => parts.count(part => satisfies(group, part)) == parts.size
+    :any_of(parts) => parts.count(part => satisfies(group, part)) > 0
+    :at_least(need, parts) => parts.count(part => satisfies(group, part)) >= need
+  }
+}
+
+// Returns a rule for each name, as in `:at_least(2, replicas(["a", "b", "c"]))`.
+pub fn replicas(names: [Text]) -> List<Rule> { names.map(name => :replica(name)) }
+
+// Returns the rule that more than half of the parts are met.
+pub fn majority(take parts: List<Rule>) -> Rule { :at_least(parts.size / 2 + 1, parts) }
+
+// Whether the group is sufficient, as when deciding if enough replicas have answered.
+pub fn Rule.is_met_by(self, group: [Text]) -> Bool {
+  claim result == satisfies(group, self)
+
+  match self {
+    :replica(name) => group.has(name)
+    :all_of(parts) => parts.all(part => part.is_met_by(group))
+    :any_of(parts) => parts.any(part => part.is_met_by(group))
+    :at_least(need, parts) => parts.count(part => part.is_met_by(group)) >= need
+  }
+}
