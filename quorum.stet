@@ -3,4 +3,4 @@
 
 pub module
 
-part rules
+part problems, rules

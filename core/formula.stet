@@ -1,0 +1,76 @@
+// Rules in the form that the searches use. Replicas are numbers, a group is a set of bits, and
+// every node counts its parts.
+
+import bitset { BitSet }
+
+pub type Formula = member(Size) | threshold(Int, List<Formula>)
+
+pub spec fn holds(formula: Formula, group: BitSet) -> Bool {
+  match formula {
+    :member(number) => group.has(number)
+    :threshold(need, parts) => parts.count(part => holds(part, group)) >= need
+  }
+}
+
+pub spec fn is_within(small: BitSet, large: BitSet) -> Bool {
+  every number: Int {
+    if small.has(number) { large.has(number) }
+  }
+}
+
+pub spec fn are_apart(a: BitSet, b: BitSet) -> Bool {
+  every number: Int { not (a.has(number) and b.has(number)) }
+}
+
+pub fn Formula.is_met_by(self, group: BitSet) -> Bool {
+  claim result == holds(self, group)
+
+  match self {
+    :member(number) => group.has(number)
+    :threshold(need, parts) => count_met(parts, group) >= need
+  }
+}
+
+pub fn count_met(parts: [Formula], group: BitSet) -> Size {
+  claim result == parts.count(part => holds(part, group))
+
+  var count: Size = 0
+  for at, part in parts {
+    invariant count == parts[..at].count(done => holds(done, group))
+
+    if part.is_met_by(group) { count += 1 }
+  }
+
+  count
+}
+
+// Drops members from a sufficient group until it needs all that are left.
+pub fn Formula.trim(self, group: BitSet) -> BitSet {
+  claim if holds(self, group) { holds(self, result) }
+  claim is_within(result, group)
+
+  var kept = copy group
+  for number in reverse group.list() {
+    invariant is_within(kept, group) and (holds(self, kept) or not holds(self, group))
+
+    var fewer = copy kept
+    fewer.remove(number)
+    if @is_met_by(fewer) { kept = fewer }
+  }
+
+  kept
+}
+
+// Adding members never makes a group insufficient.
+pub proof fn more_members_hold(formula: Formula, small: BitSet, large: BitSet) {
+  require is_within(small, large)
+  claim if holds(formula, small) { holds(formula, large) }
+
+  if formula is :threshold(_, parts) {
+    prove every part in parts {
+      if holds(part, small) { holds(part, large) }
+    } by {
+      more_members_hold(part, small, large)
+    }
+  }
+}

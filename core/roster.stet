@@ -1,0 +1,112 @@
+// Translates between the names that callers use and the numbers that the searches use.
+
+import bitset { BitSet }
+import ../quorum { Problem, Rule, satisfies }
+import ./formula { Formula, holds }
+
+// A replica's number is its position in `names`.
+pub type Roster { pub readonly names: List<Text>, numbers: Map<Text, Size> }
+  claim every number, name in @names { @numbers.get(name) == number }
+  claim every name, number in @numbers { number < @names.size and @names[number] == name }
+
+pub fn Roster.new(names: [Text]) -> Roster fails Problem {
+  var numbers = Map<Text, Size>()
+  for at, name in names {
+    invariant every number in 0..at { numbers.get(names[number]) == number }
+    invariant every known, number in numbers { number < at and names[number] == known }
+
+    if numbers.has(name) { fail :repeated_replica(name) }
+    numbers[name] = at
+  }
+
+  Roster { names, numbers }
+}
+
+// The set and the group have the same replicas of this roster.
+pub spec fn Roster.agree(self, set: BitSet, group: [Text]) -> Bool {
+  every number, name in @names { set.has(number) == group.has(name) }
+}
+
+// The formula and the rule accept the same groups.
+pub spec fn Roster.translates(self, rule: Rule, formula: Formula) -> Bool {
+  every set: BitSet {
+    every group: List<Text> {
+      if @agree(set, group) { holds(formula, set) == satisfies(group, rule) }
+    }
+  }
+}
+
+pub fn Roster.formula_of(self, rule: Rule) -> Formula fails Problem {
+  claim if succeeds { @translates(rule, result) }
+
+  match rule {
+    :replica(name) => :member(@numbers.get(name) else fail :unknown_replica(name))
+    :all_of(parts) => :threshold(parts.size, @formulas_of(parts))
+    :any_of(parts) => :threshold(1, @formulas_of(parts))
+    :at_least(need, parts) => :threshold(need, @formulas_of(parts))
+  }
+}
+
+fn Roster.formulas_of(self, rules: [Rule]) -> List<Formula> fails Problem {
+  claim if succeeds {
+    result.size == rules.size and every set: BitSet {
+      every group: List<Text> {
+        if @agree(set, group) {
+          result.count(part => holds(part, set)) == rules.count(rule => satisfies(group, rule))
+        }
+      }
+    }
+  }
+
+  var formulas = List<Formula>()
+  for at, rule in rules {
+    invariant formulas.size == at
+    invariant every set: BitSet {
+      every group: List<Text> {
+        if @agree(set, group) {
+          formulas.count(part => holds(part, set))
+            == rules[..at].count(done => satisfies(group, done))
+        }
+      }
+    }
+
+    formulas.push(@formula_of(rule))
+  }
+
+  formulas
+}
+
+// Returns the members' names, in the roster's order.
+pub fn Roster.names_of(self, set: BitSet) -> List<Text> {
+  claim @agree(set, result)
+  claim every name in result { @names.has(name) }
+
+  var group = List<Text>()
+  for at, name in @names {
+    invariant every number, known in @names {
+      group.has(known) == (number < at and set.has(number))
+    }
+
+    invariant every member in group { @names.has(member) }
+
+    if set.has(at) { group.push(name) }
+  }
+
+  group
+}
+
+// An unknown name is refused, since a misspelled one would leave a dead replica in the draw.
+pub fn Roster.set_of(self, group: [Text]) -> BitSet fails Problem {
+  claim fails == any name in group { not @names.has(name) }
+  claim if fails { fails Problem.unknown_replica(_) }
+  claim if succeeds { @agree(result, group) }
+
+  var set = BitSet.new()
+  for at, name in group {
+    invariant @agree(set, group[..at])
+
+    set.add(@numbers.get(name) else fail :unknown_replica(name))
+  }
+
+  set
+}
