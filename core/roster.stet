@@ -110,3 +110,31 @@ pub fn Roster.set_of(self, group: [Text]) -> BitSet fails Problem {
 
   set
 }
+
+pub fn Roster.everyone(self) -> BitSet {
+  claim every number: Int { result.has(number) == (0 <= number < @names.size) }
+
+  BitSet.new().complement(@names.size)
+}
+
+// Returns the set of the group's members that are on the roster. Only proofs use it, to carry what
+// holds of every set over to every group.
+pub fn Roster.known(self, group: [Text]) -> BitSet {
+  claim never panics
+  claim terminates
+  claim @agree(result, group)
+  claim every number: Int {
+    if result.has(number) { 0 <= number < @names.size }
+  }
+
+  var set = BitSet.new()
+  for at, name in @names {
+    invariant every number: Int {
+      set.has(number) == (0 <= number < at and group.has(@names[number]))
+    }
+
+    if group.has(name) { set.add(at) }
+  }
+
+  set
+}

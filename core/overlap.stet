@@ -1,0 +1,166 @@
+// Looks for a group of one formula and a group of another that have no member in common.
+
+import bitset { BitSet }
+import ../quorum { Problem }
+import ./formula { Formula, are_apart, count_met, holds, is_within, more_members_hold }
+import ./search { Budget, Goal, work_left }
+
+// Returns such a pair of minimal groups, or none if there's no pair within `everyone`.
+pub fn find_apart(
+  first: Formula,
+  second: Formula,
+  everyone: BitSet,
+  max_steps: Size,
+) -> (BitSet, BitSet)? fails Problem {
+  claim if succeeds and result is some((a, b)) {
+    holds(first, a) and holds(second, b) and are_apart(a, b)
+  }
+
+  claim if succeeds and result is none {
+    every a: BitSet {
+      if holds(first, a) { blocks(a, second, everyone) }
+    }
+  }
+
+  var budget = Budget(max_steps)
+  start = try Split.of(BitSet.new(), everyone, second)
+  end = try start.extend(1, [first], [], second, edit budget)
+  (first.trim(end.taken), second.trim(end.free))
+}
+
+// Every group that the rival could make from the free replicas overlaps this one.
+pub spec fn blocks(group: BitSet, rival: Formula, free: BitSet) -> Bool {
+  every other: BitSet {
+    if is_within(other, free) and holds(rival, other) { not are_apart(group, other) }
+  }
+}
+
+// The search takes replicas for the first group, as long as the free ones can make the second.
+type Split { taken: BitSet, free: BitSet }
+
+spec fn Split.leaves_room(self, rival: Formula) -> Bool {
+  are_apart(@taken, @free) and holds(rival, @free)
+}
+
+// Returns none if the free replicas aren't enough for the rival.
+fn Split.of(take taken: BitSet, take free: BitSet, rival: Formula) -> Split? {
+  claim if result is some(split) {
+    split.taken == old taken and split.free == old free and holds(rival, split.free)
+  }
+
+  claim if result is none {
+    every other: BitSet {
+      if is_within(other, old free) { not holds(rival, other) }
+    }
+  }
+
+  prove every other: BitSet {
+    if is_within(other, free) and holds(rival, other) { holds(rival, free) }
+  } by {
+    more_members_hold(rival, other, free)
+  }
+
+  if rival.is_met_by(free) { Split { taken, free } } else { none }
+}
+
+fn Split.taking(self, number: Size, rival: Formula) -> Split? {
+  proved require @leaves_room(rival)
+  claim if result is some(next) {
+    next.leaves_room(rival) and is_within(@taken, next.taken) and next.taken.has(number)
+  }
+
+  claim every group: BitSet {
+    if group.has(number)
+        and (result is none or result is some(next) and blocks(group, rival, next.free)) {
+      blocks(group, rival, @free)
+    }
+  }
+
+  var taken = copy @taken, free = copy @free
+  taken.add(number)
+  free.remove(number)
+  Split.of(taken, free, rival)
+}
+
+spec fn meets(group: BitSet, need: Int, parts: [Formula]) -> Bool {
+  parts.count(part => holds(part, group)) >= need
+}
+
+spec fn meets_all(group: BitSet, goals: [Goal]) -> Bool {
+  every goal in goals { meets(group, goal.need, goal.parts) }
+}
+
+proof fn more_members_meet(need: Int, parts: [Formula], small: BitSet, large: BitSet) {
+  require is_within(small, large), meets(small, need, parts)
+  claim meets(large, need, parts)
+
+  prove every part in parts {
+    if holds(part, small) { holds(part, large) }
+  } by {
+    more_members_hold(part, small, large)
+  }
+}
+
+// Takes more replicas, to meet `need` of the parts and then the later goals, last first. Returns
+// none if every way of doing so leaves too few for the rival.
+fn Split.extend(
+  self,
+  need: Int,
+  parts: [Formula],
+  later: [Goal],
+  rival: Formula,
+  edit budget: Budget,
+) -> Split? fails Problem {
+  proved require @leaves_room(rival)
+  claim if succeeds and result is some(end) {
+    end.leaves_room(rival)
+      and is_within(@taken, end.taken)
+      and meets(end.taken, need, parts)
+      and meets_all(end.taken, later)
+  }
+
+  claim if succeeds and result is none {
+    every group: BitSet {
+      if meets(group, need, parts) and meets_all(group, later) { blocks(group, rival, @free) }
+    }
+  }
+
+  claim terminates
+  decreases work_left(parts, later)
+
+  budget.spend()
+  if count_met(parts, @taken) >= need {
+    goal = later.last() else return copy self
+
+    // allow(deep-input): it goes at most two calls deep for each node of the caller's own rule.
+    end = try @extend(goal.need, goal.parts, later[..later.size - 1], rival, edit budget)
+    proof more_members_meet(need, parts, @taken, end.taken)
+    return end
+  }
+
+  if parts.size < need { return none }
+  rest = parts[1..]
+  prove every group: BitSet {
+    parts.count(part => holds(part, group))
+      == Int(holds(parts[0], group)) + rest.count(part => holds(part, group))
+  }
+
+  // A part that's already met costs nothing, so there's no point in passing over it.
+  if parts[0].is_met_by(@taken) {
+    end = try @extend(need - 1, rest, later, rival, edit budget)
+    proof more_members_hold(parts[0], @taken, end.taken)
+    return end
+  }
+
+  match parts[0] {
+    :member(number) => if @taking(number, rival) is some(next) {
+      if next.extend(need - 1, rest, later, rival, edit budget) is some(end) { return end }
+    }
+    :threshold(inner_need, inner) => {
+      goals = later + [Goal { need: need - 1, parts: rest }]
+      if @extend(inner_need, inner, goals, rival, edit budget) is some(end) { return end }
+    }
+  }
+
+  @extend(need, rest, later, rival, edit budget)
+}

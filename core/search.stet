@@ -1,0 +1,34 @@
+// What the two searches share. Both build a group by going through a threshold's parts in order,
+// and either meeting each part or passing over it.
+
+import ../quorum { Problem }
+import ./formula { Formula }
+
+// Says that `need` of these parts still have to be met.
+pub data Goal { need: Int, parts: [Formula] }
+
+// A short rule can have more groups than any machine could visit, so a search counts its steps.
+pub type Budget { max_steps: Size, steps: Size }
+
+pub fn Budget.new(max_steps: Size) -> Budget { Budget { max_steps, steps: 0 } }
+
+pub fn Budget.spend(edit self) fails Problem {
+  if @steps >= @max_steps { fail :too_many_steps(@max_steps) }
+  @steps += 1
+}
+
+// This gets smaller with each step, which shows that a search ends whatever its budget.
+pub spec fn work_left(parts: [Formula], later: [Goal]) -> Int {
+  claim result >= 0
+
+  parts.sum(part => weight(part)) + later.sum(goal => 1 + goal.parts.sum(part => weight(part)))
+}
+
+spec fn weight(formula: Formula) -> Int {
+  claim result >= 1
+
+  match formula {
+    :member(_) => 1
+    :threshold(_, parts) => 2 + parts.sum(part => weight(part))
+  }
+}
