@@ -32,10 +32,7 @@ pub fn find_miss(reads: Rule, writes: Rule, max_steps: Size = default_max_steps)
   claim if succeeds and result is some(miss) { miss.is_allowed_by(reads, writes) }
   claim if succeeds and result is none { always_overlap(reads, writes) }
 
-  var names = Set<Text>()
-  reads.add_names_to(edit names)
-  writes.add_names_to(edit names)
-  roster = Roster(names.keys())
+  roster = Roster(Rule.all_of([reads, writes]).names())
   read_formula = roster.formula_of(reads)
   write_formula = roster.formula_of(writes)
   pair = find_apart(read_formula, write_formula, roster.everyone(), max_steps)
@@ -59,13 +56,4 @@ pub fn find_miss(reads: Rule, writes: Rule, max_steps: Size = default_max_steps)
   }
 
   Miss { read_group: roster.names_of(read_set), write_group: roster.names_of(write_set) }
-}
-
-fn Rule.add_names_to(self, edit names: Set<Text>) {
-  match self {
-    :replica(name) => _ = names.add(name)
-    :all_of(parts) | :any_of(parts) | :at_least(_, parts) => {
-      for part in parts { part.add_names_to(edit names) }
-    }
-  }
 }

@@ -6,6 +6,7 @@ pub module
 part misses, problems, rules
 
 import ./core/formula { are_apart, holds, is_within }
+import ./core/listing { list_minimal }
 import ./core/overlap { find_apart }
 import ./core/roster { Roster }
 

@@ -32,3 +32,34 @@ pub fn Rule.is_met_by(self, group: [Text]) -> Bool {
     :at_least(need, parts) => parts.count(part => part.is_met_by(group)) >= need
   }
 }
+
+// Returns the replicas that the rule names, each once, in the order that they first appear.
+pub fn Rule.names(self) -> List<Text> {
+  var names = Set<Text>()
+  @add_names_to(edit names)
+  names.keys()
+}
+
+fn Rule.add_names_to(self, edit names: Set<Text>) {
+  match self {
+    :replica(name) => _ = names.add(name)
+    :all_of(parts) | :any_of(parts) | :at_least(_, parts) => {
+      for part in parts { part.add_names_to(edit names) }
+    }
+  }
+}
+
+// Returns the sufficient groups that have no member to spare, and at most `max_group_size` members.
+pub fn Rule.minimal_groups(
+  self,
+  max_group_size: Size? = none,
+  max_steps: Size = default_max_steps,
+) -> List<List<Text>> fails Problem {
+  claim if succeeds {
+    every group in result { satisfies(group, self) }
+  }
+
+  roster = Roster(@names())
+  sets = list_minimal(roster.formula_of(self), max_group_size, max_steps)
+  sets.map(set => roster.names_of(set))
+}

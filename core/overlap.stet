@@ -3,7 +3,7 @@
 import bitset { BitSet }
 import ../quorum { Problem }
 import ./formula { Formula, are_apart, count_met, holds, is_within, more_members_hold }
-import ./search { Budget, Goal, work_left }
+import ./search { Budget, Goal, meets, meets_all, more_members_meet, work_left }
 
 // Returns such a pair of minimal groups, or none if there's no pair within `everyone`.
 pub fn find_apart(
@@ -80,25 +80,6 @@ fn Split.taking(self, number: Size, rival: Formula) -> Split? {
   taken.add(number)
   free.remove(number)
   Split.of(taken, free, rival)
-}
-
-spec fn meets(group: BitSet, need: Int, parts: [Formula]) -> Bool {
-  parts.count(part => holds(part, group)) >= need
-}
-
-spec fn meets_all(group: BitSet, goals: [Goal]) -> Bool {
-  every goal in goals { meets(group, goal.need, goal.parts) }
-}
-
-proof fn more_members_meet(need: Int, parts: [Formula], small: BitSet, large: BitSet) {
-  require is_within(small, large), meets(small, need, parts)
-  claim meets(large, need, parts)
-
-  prove every part in parts {
-    if holds(part, small) { holds(part, large) }
-  } by {
-    more_members_hold(part, small, large)
-  }
 }
 
 // Takes more replicas, to meet `need` of the parts and then the later goals, last first. Returns
