@@ -1,0 +1,147 @@
+// Chooses how much to use each group, so that the busiest replica has the least load.
+//
+// As a linear program, it maximizes the traffic that the replicas can serve. There's a row for each
+// replica, whose load may be at most 1, and a last row which says that the write groups have to
+// keep up with the read groups. Floats are only trusted to propose weights and prices: the bound
+// holds for any prices, so an inexact solution shows up as a gap and not as a wrong bound.
+
+import bitset { BitSet }
+import math
+import ./simplex { Simplex }
+
+// A column has to gain more than this to be worth a pivot.
+const least_gain = 1e-11
+
+// A replica whose cost is this many times the bottleneck's could take almost none of the traffic,
+// and would swamp the other numbers in the matrix. It's left out, and the bound allows for that.
+const max_relative_cost = 1e7
+
+// An amount below this is rounding error, since each side's amounts add up to at least a half.
+const least_amount = 1e-13
+
+// The method takes a few pivots for each row. This only ends a run that rounding keeps going.
+const max_pivots_per_row = 200
+
+// The reads or the writes. A replica's cost is its load if it were in every group that's drawn.
+// At least one group has to avoid the `excluded` replicas.
+pub data Demand { groups: [BitSet], costs: List<F64>, excluded: BitSet }
+
+// `group` is a position in a Demand's groups. Only the ratios of a side's amounts matter.
+pub data Weight { group: Size, amount: F64 }
+
+// No weights give the busiest replica a load below `lower_bound`.
+pub data Balance { reads: List<Weight>, writes: List<Weight>, lower_bound: F64 }
+
+type Column = reading(Size) | writing(Size)
+
+pub fn balance(reads: Demand, writes: Demand) -> Balance {
+  require reads.costs.size == writes.costs.size
+
+  // In these units the best load is between 1 / replicas and 2, whatever the capacities are.
+  unit = max(reads.bottleneck(), writes.bottleneck())
+  simplex = solve(reads.scaled(unit), writes.scaled(unit))
+
+  var read_weights = List<Weight>(), write_weights = List<Weight>()
+  for (column, amount) in simplex.amounts() {
+    if amount < least_amount { continue }
+    match column {
+      :reading(group) => read_weights.push(Weight { group, amount })
+      :writing(group) => write_weights.push(Weight { group, amount })
+    }
+  }
+
+  solved = simplex.prices()
+  prices = List.filled_by(reads.costs.size, i => {
+    max(solved[i], 0.0) + reads.deterrent(i, unit) + writes.deterrent(i, unit)
+  })
+
+  Balance {
+    reads: read_weights,
+    writes: write_weights,
+    lower_bound: lower_bound(reads, writes, prices),
+  }
+}
+
+fn solve(reads: Demand, writes: Demand) -> Simplex<Column> {
+  last_row = reads.costs.size
+  var simplex = Simplex<Column>.new(List.filled(last_row, 1.0) + [0.0])
+  for _ in 0..max_pivots_per_row * (last_row + 1) {
+    prices = simplex.prices()
+    cheapest_row = prices.find_min_by(price => price) else panic("there's always a last row")
+    (read_group, read_price) = reads.cheapest(prices)
+    (write_group, write_price) = writes.cheapest(prices)
+    read_gain = 1.0 - read_price - prices[last_row]
+    write_gain = prices[last_row] - write_price
+    has_moved = if -prices[cheapest_row] > least_gain {
+      simplex.relax(cheapest_row)
+    } else if max(read_gain, write_gain) <= least_gain {
+      false
+    } else if read_gain > write_gain {
+      simplex.enter(:reading(read_group), 1.0, reads.loads(read_group) + [1.0])
+    } else {
+      simplex.enter(:writing(write_group), 0.0, writes.loads(write_group) + [-1.0])
+    }
+
+    if not has_moved { break }
+  }
+
+  simplex
+}
+
+// The busiest replica's load is at least any weighted mean of the loads. With the prices as the
+// weights, that mean is least when each side only uses its cheapest group.
+fn lower_bound(reads: Demand, writes: Demand, prices: [F64]) -> F64 {
+  mean = (reads.cheapest(prices).1 + writes.cheapest(prices).1) / math.sum(prices)
+
+  // No term is negative, so this covers the rounding of each cost, product and sum.
+  mean * (1.0 - F64(2 * prices.size + 16) * F64.epsilon())
+}
+
+// Returns the group whose loads cost the least at these prices, and what they cost.
+fn Demand.cheapest(self, prices: [F64]) -> (Size, F64) {
+  charges = List.filled_by(@costs.size, i => prices[i] * @costs[i])
+  var best: Size = 0, best_price = F64.infinity()
+  for at, group in @groups {
+    if group.has_any(@excluded) { continue }
+    var price = 0.0
+    for member in group.iter() { price += charges[member] }
+    if price < best_price { (best, best_price) = (at, price) }
+  }
+
+  (best, best_price)
+}
+
+// Returns a cost that some member of every group reaches.
+fn Demand.bottleneck(self) -> F64 {
+  var least = F64.infinity()
+  for group in @groups {
+    if group.has_any(@excluded) { continue }
+    var most = 0.0
+    for member in group.iter() { most = max(most, @costs[member]) }
+    least = min(least, most)
+  }
+
+  least
+}
+
+fn Demand.loads(self, group: Size) -> List<F64> {
+  List.filled_by(@costs.size, i => if @groups[group].has(i) { @costs[i] } else { 0.0 })
+}
+
+fn Demand.is_too_costly(self, replica: Size, unit: F64) -> Bool {
+  @costs[replica] / unit > max_relative_cost
+}
+
+fn Demand.scaled(self, unit: F64) -> Demand {
+  var excluded = copy @excluded
+  for replica in 0..@costs.size {
+    if @is_too_costly(replica, unit) { excluded.add(replica) }
+  }
+
+  Demand { groups: @groups, costs: @costs.map(cost => cost / unit), excluded }
+}
+
+// Returns a price for a replica that was left out, which keeps its groups from being the cheapest.
+fn Demand.deterrent(self, replica: Size, unit: F64) -> F64 {
+  if @is_too_costly(replica, unit) { unit / @costs[replica] } else { 0.0 }
+}
