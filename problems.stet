@@ -5,6 +5,10 @@ part of quorum
 pub type Problem =
   | repeated_replica(Text)
   | unknown_replica(Text)
+  | bad_capacity(Text)  // This replica has a capacity below 1.
+  | bad_read_share
+  | groups_miss(Miss)
+  | no_groups(Side)       // This side's rule can't be met, at least within `max_group_size`.
   | too_many_steps(Size)  // A search reached `max_steps`, which this holds.
 
 Problem is Shown {
@@ -12,8 +16,15 @@ Problem is Shown {
     match self {
       :repeated_replica(name) => "replica {name} is listed twice"
       :unknown_replica(name) => "{name} isn't one of the replicas"
+      :bad_capacity(name) => "the capacities of replica {name} have to be at least 1"
+      :bad_read_share => "read_share has to be from 0 to 1"
+      :groups_miss(miss) =>
+        "read group {listed(miss.read_group)} misses write group {listed(miss.write_group)}"
+      :no_groups(side) => "no group meets the {side.name} rule, or none within max_group_size"
       :too_many_steps(limit) =>
         "the rules have too many groups to search within max_steps, which is {limit}"
     }
   }
 }
+
+fn listed(group: [Text]) -> Text { "[{group.join(", ")}]" }

@@ -3,12 +3,90 @@
 
 pub module
 
-part misses, problems, rules
+part misses, plans, problems, rules
 
-import ./core/formula { are_apart, holds, is_within }
+import bitset { BitSet }
+import ./core/balance { Demand, balance }
+import ./core/formula { Formula, are_apart, holds, is_within }
 import ./core/listing { list_minimal }
+import ./core/odds { Odds }
 import ./core/overlap { find_apart }
+import ./core/probability as exact
 import ./core/roster { Roster }
 
 // This is enough for majorities of 23 replicas, which have 1.35 million groups on each side.
 pub const default_max_steps = 10_000_000
+
+pub type Side = read | write
+
+// A decimal with 15 places. `F64(probability)` converts it.
+pub type Probability = exact.Probability
+
+// A capacity is how many requests the replica can serve in some unit of time, the same for all.
+pub data Replica {
+  name: Text,
+  capacity: Int = 1,
+  // This is for a replica whose writes cost more or less than its reads.
+  write_capacity: Int? = none,
+}
+
+pub data Setup {
+  replicas: List<Replica>,
+  reads: Rule,
+  writes: Rule,
+  read_share: F64,  // The part of all requests that are reads, from 0 to 1.
+  max_group_size: Size? = none,  // Groups with more members than this aren't listed or drawn.
+  max_steps: Size = default_max_steps,  // This limits each search through a rule's groups.
+}
+
+// Checks the rules, lists their minimal groups, and gives each group the probability that leaves
+// the busiest replica with the least load.
+pub fn tune(setup: Setup) -> Plan fails Problem {
+  claim if succeeds {
+    result.rule(:read) == setup.reads and result.rule(:write) == setup.writes
+  }
+
+  claim if succeeds { always_overlap(setup.reads, setup.writes) }
+  claim if fails Problem.groups_miss(miss) { miss.is_allowed_by(setup.reads, setup.writes) }
+
+  setup.check_numbers()
+  roster = Roster(setup.replicas.map(replica => replica.name))
+  read_formula = roster.formula_of(setup.reads)
+  write_formula = roster.formula_of(setup.writes)
+
+  // This looks at the rules and not at the lists, so the size limit can't hide a pair.
+  if find_miss(setup.reads, setup.writes, setup.max_steps) is some(miss) { fail :groups_miss(miss) }
+
+  reads = setup.menu(:read, read_formula)
+  writes = setup.menu(:write, write_formula)
+  best = balance(reads.demand(BitSet.new()), writes.demand(BitSet.new()))
+  read_odds = Odds(reads.groups.size, best.reads)
+  write_odds = Odds(writes.groups.size, best.writes)
+  Plan { roster, reads, writes, read_odds, write_odds }
+}
+
+fn Setup.check_numbers(self) fails Problem {
+  if not (0.0 <= @read_share <= 1.0) { fail :bad_read_share }
+  for replica in @replicas {
+    if replica.capacity < 1 or replica.capacity_for(:write) < 1 { fail :bad_capacity(replica.name) }
+  }
+}
+
+fn Setup.menu(self, side: Side, formula: Formula) -> Menu fails Problem {
+  groups = list_minimal(formula, @max_group_size, @max_steps)
+  if groups.is_empty() { fail :no_groups(side) }
+  (rule, share) = match side {
+    :read => (@reads, @read_share)
+    :write => (@writes, 1.0 - @read_share)
+  }
+
+  costs = @replicas.map(replica => share / F64(replica.capacity_for(side)))
+  Menu { rule, formula, groups, costs }
+}
+
+fn Replica.capacity_for(self, side: Side) -> Int {
+  match side {
+    :read => @capacity
+    :write => @write_capacity else @capacity
+  }
+}

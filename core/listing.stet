@@ -49,6 +49,7 @@ fn Lister.extend(
 
   proved require every group in found.groups { holds(@formula, group) }
   claim every group in found.groups { holds(@formula, group) }
+  claim if fails { fails Problem.too_many_steps(_) }
   claim terminates
   decreases work_left(parts, later)
 

@@ -106,6 +106,7 @@ fn Split.extend(
     }
   }
 
+  claim if fails { fails Problem.too_many_steps(_) }
   claim terminates
   decreases work_left(parts, later)
 

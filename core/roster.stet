@@ -37,7 +37,7 @@ pub spec fn Roster.translates(self, rule: Rule, formula: Formula) -> Bool {
 }
 
 pub fn Roster.formula_of(self, rule: Rule) -> Formula fails Problem {
-  claim if succeeds { @translates(rule, result) }
+  claim if succeeds { @translates(rule, result) } else { fails Problem.unknown_replica(_) }
 
   match rule {
     :replica(name) => :member(@numbers.get(name) else fail :unknown_replica(name))
@@ -48,6 +48,7 @@ pub fn Roster.formula_of(self, rule: Rule) -> Formula fails Problem {
 }
 
 fn Roster.formulas_of(self, rules: [Rule]) -> List<Formula> fails Problem {
+  claim if fails { fails Problem.unknown_replica(_) }
   claim if succeeds {
     result.size == rules.size and every set: BitSet {
       every group: List<Text> {

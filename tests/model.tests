@@ -1,6 +1,6 @@
 // Generated rules over a few replicas, and a slow, plain model of what they mean.
 
-import quorum { Rule }
+import quorum { Replica, Rule, Setup, majority, replicas }
 
 pub const names: List<Text> = ["a", "b", "c", "d", "e", "f"]
 
@@ -41,4 +41,48 @@ pub fn all_groups() -> List<List<Text>> { List.filled_by(1 << names.size, bits =
 pub fn is_minimal(group: [Text], rule: Rule) -> Bool {
   rule.is_met_by(group)
     and group.all(dropped => not rule.is_met_by(group.filter(name => name != dropped)))
+}
+
+// Returns the rule that a group overlaps every group of this one.
+fn dual(rule: Rule) -> Rule {
+  match rule {
+    :replica(name) => :replica(name)
+    :all_of(parts) => :any_of(parts.map(part => dual(part)))
+    :any_of(parts) => :all_of(parts.map(part => dual(part)))
+    :at_least(need, parts) => :at_least(parts.size - need + 1, parts.map(part => dual(part)))
+  }
+}
+
+// A generated setup, whose rules always overlap.
+pub data Cluster { sketch: Sketch, capacities: [(u8, u8?); 6], share: u8, limit: u8? }
+
+pub fn Cluster.setup(self) -> Setup {
+  // A rule that nobody or no group meets has no plan, so a majority stands in for it.
+  drawn = @sketch.rule()
+  is_trivial = drawn.is_met_by([]) or not drawn.is_met_by(names)
+  reads = if is_trivial { majority(replicas(names)) } else { drawn }
+  writes = dual(reads)
+  least_limit = max(smallest_size(reads), smallest_size(writes))
+  Setup {
+    replicas: List.filled_by(names.size, i => Replica {
+      name: names[i],
+      capacity: Int(@capacities[i].0) + 1,
+      write_capacity: @capacities[i].1.map(capacity => Int(capacity) + 1),
+    }),
+    reads,
+    writes,
+    read_share: F64(@share) / 255.0,
+    max_group_size: @limit.map(extra => Size(least_limit + Int(extra) % 2)),
+  }
+}
+
+fn smallest_size(rule: Rule) -> Size {
+  sizes = all_groups().filter(group => rule.is_met_by(group)).map(group => group.size)
+  sizes.min() else panic("some group meets the rule")
+}
+
+// Returns a setup whose replicas all have a capacity of 1, and whose requests are half reads.
+pub fn even_setup(reads: Rule, writes: Rule) -> Setup {
+  all = Rule.all_of([reads, writes]).names().sorted()
+  Setup { replicas: all.map(name => Replica { name }), reads, writes, read_share: 0.5 }
 }

@@ -1,0 +1,61 @@
+// A tuned plan, and the groups that it lists.
+
+part of quorum
+
+pub type Plan { roster: Roster, reads: Menu, writes: Menu, read_odds: Odds, write_odds: Odds }
+  claim @roster.translates(@reads.rule, @reads.formula)
+  claim @roster.translates(@writes.rule, @writes.formula)
+  claim always_overlap(@reads.rule, @writes.rule)
+  claim @read_odds.probabilities.size == @reads.groups.size
+  claim @write_odds.probabilities.size == @writes.groups.size
+
+// What one side has to choose from. A replica's cost is its load if all of this side's requests
+// went to it.
+type Menu { rule: Rule, formula: Formula, groups: List<BitSet>, costs: List<F64> }
+  claim every group in @groups { holds(@formula, group) }
+
+// The members are in the order of the setup's replicas.
+pub data Group { members: List<Text>, probability: Probability }
+
+pub fn Plan.rule(self, side: Side) -> read Rule { @menu(side).rule }
+
+// Returns all of a side's minimal groups within the size limit. Most have a probability of zero,
+// since the best balance needs few, and are kept for when replicas are down.
+pub fn Plan.groups(self, side: Side) -> List<Group> {
+  claim result.sum(group => group.probability.units) == Probability(1).units
+  claim every group in result {
+    group.probability >= 0 and satisfies(group.members, @rule(side))
+  }
+
+  probabilities = @odds(side).probabilities
+  var groups = List<Group>()
+  for at, set in @menu(side).groups {
+    invariant groups.sum(group => group.probability.units)
+      == probabilities[..at].sum(each => each.units)
+    invariant every group in groups {
+      group.probability >= 0 and satisfies(group.members, @rule(side))
+    }
+
+    groups.push(Group { members: @roster.names_of(set), probability: probabilities[at] })
+  }
+
+  groups
+}
+
+fn Plan.menu(self, side: Side) -> read Menu {
+  match side {
+    :read => @reads
+    :write => @writes
+  }
+}
+
+fn Plan.odds(self, side: Side) -> read Odds {
+  match side {
+    :read => @read_odds
+    :write => @write_odds
+  }
+}
+
+fn Menu.demand(self, take down: BitSet) -> Demand {
+  Demand { groups: @groups, costs: @costs, excluded: down }
+}
