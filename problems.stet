@@ -8,8 +8,10 @@ pub type Problem =
   | bad_capacity(Text)  // This replica has a capacity below 1.
   | bad_read_share
   | groups_miss(Miss)
-  | no_groups(Side)       // This side's rule can't be met, at least within `max_group_size`.
-  | too_many_steps(Size)  // A search reached `max_steps`, which this holds.
+  | no_groups(Side)              // This side's rule can't be met, at least within `max_group_size`.
+  | too_many_steps(Size)         // A search reached `max_steps`, which this holds.
+  | too_many_down(Side)          // The replicas that are up can't meet this side's rule.
+  | over_size_limit(List<Text>)  // Every group that's up is too large to be listed. This is one.
 
 Problem is Shown {
   fn text(self) -> Text {
@@ -23,6 +25,8 @@ Problem is Shown {
       :no_groups(side) => "no group meets the {side.name} rule, or none within max_group_size"
       :too_many_steps(limit) =>
         "the rules have too many groups to search within max_steps, which is {limit}"
+      :too_many_down(side) => "too many replicas are down to meet the {side.name} rule"
+      :over_size_limit(group) => "only groups over max_group_size are up, such as {listed(group)}"
     }
   }
 }

@@ -3,13 +3,14 @@
 
 pub module
 
-part misses, plans, problems, rules
+part draws, misses, plans, problems, rules
 
 import bitset { BitSet }
+import random
 import ./core/balance { Demand, balance }
-import ./core/formula { Formula, are_apart, holds, is_within }
+import ./core/formula { Formula, are_apart, holds, is_within, more_members_hold }
 import ./core/listing { list_minimal }
-import ./core/odds { Odds }
+import ./core/odds { Candidate, Odds, pick }
 import ./core/overlap { find_apart }
 import ./core/probability as exact
 import ./core/roster { Roster }

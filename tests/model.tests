@@ -1,12 +1,18 @@
 // Generated rules over a few replicas, and a slow, plain model of what they mean.
 
-import quorum { Replica, Rule, Setup, majority, replicas }
+import quorum { Replica, Rule, Setup }
+import random
 
 pub const names: List<Text> = ["a", "b", "c", "d", "e", "f"]
 
 // A generated rule. Its numbers are folded into range, so that names often repeat and most
 // thresholds can be met. A few need none of their parts, or more than they have.
-pub type Sketch = one(u8) | flat(u8, u8) | nested(u8, List<Sketch>) | both(Sketch, Sketch)
+pub type Sketch =
+  | one(u8)
+  | flat(u8, u8)
+  | nested(u8, List<Sketch>)
+  | both(Sketch, Sketch)
+  | tangled(u32)  // The other cases tend to be small, so this grows a larger rule from a seed.
 
 pub fn Sketch.rule(self) -> Rule {
   match self {
@@ -14,7 +20,17 @@ pub fn Sketch.rule(self) -> Rule {
     :flat(pick, bits) => counting(pick, group_of(Int(bits)).map(name => Rule.replica(name)))
     :nested(pick, parts) => counting(pick, parts.first_items(4).map(part => part.rule()))
     :both(left, right) => :all_of([left.rule(), right.rule()])
+    :tangled(seed) => {
+      var rng = random.new(seed)
+      grow(3, edit rng)
+    }
   }
+}
+
+fn grow(depth: Int, edit rng: random.Rng) -> Rule {
+  if depth == 0 { return :replica(names[rng.below(names.size)]) }
+  parts = List.filled_by(rng.between(2, 4), _ => grow(rng.below(depth), edit rng))
+  :at_least(rng.between(1, parts.size), parts)
 }
 
 fn counting(pick: u8, take parts: List<Rule>) -> Rule {
@@ -54,13 +70,10 @@ fn dual(rule: Rule) -> Rule {
 }
 
 // A generated setup, whose rules always overlap.
-pub data Cluster { sketch: Sketch, capacities: [(u8, u8?); 6], share: u8, limit: u8? }
+pub data Cluster { seed: u32, capacities: [(u8, u8?); 6], share: u8, limit: u8? }
 
 pub fn Cluster.setup(self) -> Setup {
-  // A rule that nobody or no group meets has no plan, so a majority stands in for it.
-  drawn = @sketch.rule()
-  is_trivial = drawn.is_met_by([]) or not drawn.is_met_by(names)
-  reads = if is_trivial { majority(replicas(names)) } else { drawn }
+  reads = Sketch.tangled(@seed).rule()
   writes = dual(reads)
   least_limit = max(smallest_size(reads), smallest_size(writes))
   Setup {

@@ -1,0 +1,87 @@
+import quorum { Plan, Replica, Rule, Setup, Side, majority, replicas, tune }
+import random
+import tasks
+import ./model { Cluster, all_groups, even_setup, is_minimal, names }
+
+test "whoever is down, a draw gives a usable group if there is one" (cluster: Cluster, seed: u8) {
+  setup = cluster.setup()
+  plan = tune(setup)
+  limit = setup.max_group_size else names.size
+  var rng = random.new(seed)
+  for (side, rule) in [(Side.read, setup.reads), (Side.write, setup.writes)] {
+    minimal = all_groups().filter(group => is_minimal(group, rule))
+    for down in all_groups() {
+      live = minimal.filter(group => not group.any(name => down.has(name)))
+      if live.is_empty() {
+        expect plan.draw(side, down, edit rng) fails :too_many_down(failed) and failed == side
+      } else if live.all(group => group.size > limit) {
+        expect plan.draw(side, down, edit rng) fails :over_size_limit(group) and live.has(group)
+      } else {
+        group = plan.draw(side, down, edit rng)
+        expect live.has(group) and group.size <= limit
+      }
+    }
+  }
+}
+
+// The reads are tuned to a half, 0.3 and 0.2.
+fn three_readers() -> Setup {
+  Setup {
+    replicas: [
+      Replica { name: "a", capacity: 5 },
+      Replica { name: "b", capacity: 3 },
+      Replica { name: "c", capacity: 2 },
+    ],
+    reads: :any_of(replicas(["a", "b", "c"])),
+    writes: :all_of(replicas(["a", "b", "c"])),
+    read_share: 1.0,
+  }
+}
+
+test "draws follow the probabilities, and the groups that are up keep their proportions" {
+  plan = tune(three_readers())
+  var rng = random.new(1), all_up = Map<List<Text>, Int>(), without_a = Map<List<Text>, Int>()
+  for _ in 0..10_000 {
+    all_up.increment(plan.draw(:read, [], edit rng))
+    without_a.increment(plan.draw(:read, ["a", "a"], edit rng))
+  }
+
+  expect ["a", "b", "c"].map(name => tenths(all_up, name)) == [5, 3, 2]
+  expect ["a", "b", "c"].map(name => tenths(without_a, name)) == [0, 6, 4]
+}
+
+fn tenths(counts: Map<List<Text>, Int>, name: Text) -> Int {
+  group: List<Text> = [name]
+  ((counts.get(group) else 0) + 500) / 1000
+}
+
+test "a group over the size limit is offered, but not drawn" {
+  reads: Rule = :any_of([:all_of(replicas(["a", "b"])), :all_of(replicas(["b", "c", "d"]))])
+  plan = tune(Setup { ..even_setup(reads, :replica("b")), max_group_size: 2 })
+  var rng = random.new(1)
+  expect plan.draw(:read, ["a"], edit rng) fails :over_size_limit(group)
+    and group == ["b", "c", "d"]
+  expect plan.draw(:read, ["b"], edit rng) fails :too_many_down(:read)
+}
+
+test "a misspelled name isn't taken for a replica that's up" {
+  var rng = random.new(1)
+  expect tune(three_readers()).draw(:read, ["A"], edit rng) fails :unknown_replica("A")
+}
+
+test "tasks that share a plan draw what each would alone" {
+  rule = majority(replicas(names))
+  plan = tune(even_setup(rule, rule))
+  together = tasks.map(names, down => draw_many(plan, down))
+  expect together == names.map(down => draw_many(plan, down))
+}
+
+fn draw_many(plan: Plan, down: Text) -> List<List<Text>> {
+  var rng = random.new(1), groups = List<List<Text>>()
+  for _ in 0..20 {
+    groups.push(plan.draw(:write, [down], edit rng))
+    _ = tasks.yield_now()
+  }
+
+  groups
+}
