@@ -3,7 +3,7 @@
 
 pub module
 
-part draws, misses, plans, problems, rules
+part draws, misses, plans, problems, reports, rules
 
 import bitset { BitSet }
 import random

@@ -99,3 +99,7 @@ pub fn even_setup(reads: Rule, writes: Rule) -> Setup {
   all = Rule.all_of([reads, writes]).names().sorted()
   Setup { replicas: all.map(name => Replica { name }), reads, writes, read_share: 0.5 }
 }
+
+pub fn numbered(count: Size) -> List<Text> { List.filled_by(count, i => "n{i}") }
+
+pub fn is_near(a: F64, b: F64) -> Bool { (a - b).abs() <= 1e-9 * b.abs() }
