@@ -1,4 +1,4 @@
-// A tuned plan, and the groups that it lists.
+// A tuned plan, the groups that it lists, and tuning it again.
 
 part of quorum
 
@@ -40,6 +40,25 @@ pub fn Plan.groups(self, side: Side) -> List<Group> {
   }
 
   groups
+}
+
+// Tunes the probabilities for the groups that avoid these replicas, which suits an outage that
+// lasts. No group is forgotten, so `retune([])` undoes it, and a draw still has to be told who's
+// down. It fails if a draw for either side would, and then changes nothing.
+pub fn Plan.retune(edit self, down: [Text]) fails Problem {
+  claim @rule(:read) == (old self).rule(:read) and @rule(:write) == (old self).rule(:write)
+  claim if fails { identical(self, old self) }
+
+  for side in Side.all { _ = @candidates(side, down) }
+  (read_odds, write_odds) = best_odds(@reads, @writes, @roster.set_of(down))
+  @read_odds = read_odds
+  @write_odds = write_odds
+}
+
+// Each side needs a group that's up.
+fn best_odds(reads: Menu, writes: Menu, down: BitSet) -> (Odds, Odds) {
+  best = balance(reads.demand(down), writes.demand(down))
+  (Odds(reads.groups.size, best.reads), Odds(writes.groups.size, best.writes))
 }
 
 fn Plan.menu(self, side: Side) -> read Menu {

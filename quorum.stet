@@ -60,9 +60,7 @@ pub fn tune(setup: Setup) -> Plan fails Problem {
 
   reads = setup.menu(:read, read_formula)
   writes = setup.menu(:write, write_formula)
-  best = balance(reads.demand(BitSet.new()), writes.demand(BitSet.new()))
-  read_odds = Odds(reads.groups.size, best.reads)
-  write_odds = Odds(writes.groups.size, best.writes)
+  (read_odds, write_odds) = best_odds(reads, writes, BitSet.new())
   Plan { roster, reads, writes, read_odds, write_odds }
 }
 

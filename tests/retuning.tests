@@ -1,0 +1,42 @@
+import quorum { Side, majority, replicas, tune }
+import random
+import ./model { Cluster, even_setup, group_of, is_near, numbered }
+
+test "retuning reaches the bound that the outage's report gave, and can be undone" (
+  cluster: Cluster,
+  pick: u8,
+) {
+  var plan = tune(cluster.setup())
+  at_first = Side.all.map(side => plan.groups(side))
+  down = group_of(Int(pick & (pick >> 2)))
+  before = plan.report(down) catch :too_many_down(_) | :over_size_limit(_) {
+    expect plan.retune(down) fails :too_many_down(_) | :over_size_limit(_)
+    expect Side.all.map(side => plan.groups(side)) == at_first
+    return
+  }
+
+  plan.retune(down)
+  expect is_near(plan.report(down).peak_load, before.lower_bound)
+  for side in Side.all {
+    for group in plan.groups(side) {
+      expect group.probability == 0 or not group.members.any(name => down.has(name))
+    }
+  }
+
+  plan.retune([])
+  expect Side.all.map(side => plan.groups(side)) == at_first
+}
+
+test "after retuning, another replica can fail while the first comes back" {
+  rule = majority(replicas(numbered(3)))
+  var plan = tune(even_setup(rule, rule)), rng = random.new(1)
+  plan.retune(["n0"])
+  expect plan.draw(:write, ["n1"], edit rng) == ["n0", "n2"]
+}
+
+test "four replicas share the load of a majority of five" {
+  rule = majority(replicas(numbered(5)))
+  var plan = tune(even_setup(rule, rule))
+  plan.retune(["n2"])
+  expect is_near(plan.report(["n2"]).peak_load, 0.75)
+}
