@@ -8,9 +8,12 @@ pub fn Plan.draw(self, side: Side, down: [Text], edit rng: random.Rng) -> List<T
   claim if succeeds { @can_use(result, side, down) }
   claim if fails Problem.over_size_limit(group) { @can_use(group, side, down) }
   claim if fails Problem.too_many_down(_) { @has_no_quorum(side, down) }
+  claim (fails Problem.unknown_replica(_)) == any name in down { not @roster.names.has(name) }
 
-  candidates = @candidates(side, down)
-  @roster.names_of(@menu(side).groups[pick(candidates, edit rng).group])
+  groups = @menu(side).groups
+  down_set = @roster.set_of(down)
+  at = @odds(side).draw(groups, down_set, edit rng) else fail @outage(side, down, down_set)
+  @roster.names_of(groups[at])
 }
 
 // The group satisfies the side's rule, and none of its members is down.
@@ -24,23 +27,31 @@ pub spec fn Plan.has_no_quorum(self, side: Side, down: [Text]) -> Bool {
 
 // Returns what a draw chooses from, or fails with the reason why there's nothing.
 fn Plan.candidates(self, side: Side, down: [Text]) -> List<Candidate> fails Problem {
-  menu = @menu(side)
   down_set = @roster.set_of(down)
-  candidates = @odds(side).candidates(menu.groups, down_set)
-  if not candidates.is_empty() { return candidates }
+  candidates = @odds(side).candidates(@menu(side).groups, down_set)
+  if candidates.is_empty() { fail @outage(side, down, down_set) }
+  candidates
+}
 
-  // The list stops at the size limit, so only the rule can say whether any group is up.
-  up = down_set.complement(@roster.names.size)
-  if menu.formula.is_met_by(up) {
-    fail :over_size_limit(@roster.names_of(menu.formula.trim(up)))
+// Says why no listed group is up. The list stops at the size limit, so this asks the rule.
+fn Plan.outage(self, side: Side, down: [Text], down_set: BitSet) -> Problem {
+  proved require @roster.agree(down_set, down)
+  claim result is :over_size_limit(_) | :too_many_down(_)
+  claim if result is :over_size_limit(group) {
+    @can_use(group, side, down)
+  } else {
+    @has_no_quorum(side, down)
   }
 
+  formula = @menu(side).formula
+  up = down_set.complement(@roster.names.size)
+  if formula.is_met_by(up) { return :over_size_limit(@roster.names_of(formula.trim(up))) }
   prove every group: List<Text> { not @can_use(group, side, down) } by {
     if not overlap(group, down) {
       prove @roster.agree(@roster.known(group), group)
-      more_members_hold(menu.formula, @roster.known(group), up)
+      more_members_hold(formula, @roster.known(group), up)
     }
   }
 
-  fail :too_many_down(side)
+  :too_many_down(side)
 }

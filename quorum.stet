@@ -10,7 +10,7 @@ import random
 import ./core/balance { Demand, balance }
 import ./core/formula { Formula, are_apart, holds, is_within, more_members_hold }
 import ./core/listing { list_minimal }
-import ./core/odds { Candidate, Odds, pick }
+import ./core/odds { Candidate, Odds }
 import ./core/overlap { find_apart }
 import ./core/probability as exact
 import ./core/roster { Roster }

@@ -51,7 +51,27 @@ pub fn Odds.candidates(self, groups: [BitSet], down: BitSet) -> List<Candidate> 
   live
 }
 
-pub fn pick(candidates: [Candidate], edit rng: random.Rng) -> Candidate {
+// Returns the position of one of the candidates, by its weight, or none if every group is down.
+pub fn Odds.draw(self, groups: [BitSet], down: BitSet, edit rng: random.Rng) -> Size? {
+  claim if result is some(at) { at < groups.size and are_apart(groups[at], down) }
+  claim if result is none {
+    every group in groups { group.has_any(down) }
+  }
+
+  // Guessing gives each group that's up the same chance too, and is far quicker than listing them,
+  // unless very few are up.
+  if @favored.all(each => groups[each.group].has_any(down)) {
+    for _ in 0..groups.size / 16 {
+      at = Size(rng.below(groups.size))
+      if not groups[at].has_any(down) { return at }
+    }
+  }
+
+  candidates = @candidates(groups, down)
+  if candidates.is_empty() { none } else { pick(candidates, edit rng).group }
+}
+
+fn pick(candidates: [Candidate], edit rng: random.Rng) -> Candidate {
   require not candidates.is_empty()
   claim candidates.has(result)
 
