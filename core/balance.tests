@@ -1,6 +1,9 @@
 import random
 
-const replica_count = 8
+type Shape { replicas: Size, max_groups: Int, min_members: Int, max_members: Int }
+
+const small = Shape { replicas: 8, max_groups: 30, min_members: 1, max_members: 6 }
+const large = Shape { replicas: 30, max_groups: 120, min_members: 3, max_members: 14 }
 
 type Case {
   read_groups: List<BitSet>,
@@ -10,22 +13,23 @@ type Case {
 }
 
 // Capacities run from 1 up to 10 ^ digits, evenly by their logarithms.
-fn random_case(edit rng: random.Rng, digits: F64) -> Case {
+fn random_case(shape: Shape, edit rng: random.Rng, digits: F64) -> Case {
   share = if rng.chance(0.5) { rng.float() } else { [0.0, 1e-12, 0.5, 0.999999, 1.0][rng.below(5)] }
   Case {
-    read_groups: random_groups(edit rng),
-    write_groups: random_groups(edit rng),
-    read_costs: List.filled_by(replica_count, _ => share / 10.0.pow(digits * rng.float()).round()),
+    read_groups: random_groups(shape, edit rng),
+    write_groups: random_groups(shape, edit rng),
+    read_costs: List.filled_by(shape.replicas, _ => share / 10.0.pow(digits * rng.float()).round()),
     write_costs: List.filled_by(
-      replica_count,
+      shape.replicas,
       _ => (1.0 - share) / 10.0.pow(digits * rng.float()).round(),
     ),
   }
 }
 
-fn random_groups(edit rng: random.Rng) -> List<BitSet> {
-  List.filled_by(rng.between(1, 30), _ => {
-    BitSet.of(List.filled_by(rng.between(1, 6), _ => Size(rng.below(replica_count))))
+fn random_groups(shape: Shape, edit rng: random.Rng) -> List<BitSet> {
+  List.filled_by(rng.between(1, shape.max_groups), _ => {
+    size = rng.between(shape.min_members, shape.max_members)
+    BitSet.of(List.filled_by(size, _ => Size(rng.below(shape.replicas))))
   })
 }
 
@@ -39,7 +43,7 @@ fn Case.writes(self) -> Demand {
 
 fn Case.peak(self, reads: [Weight], writes: [Weight]) -> F64 {
   var peak = 0.0
-  for i in 0..replica_count {
+  for i in 0..@read_costs.size {
     load = @read_costs[i] * part_with(i, @read_groups, reads)
       + @write_costs[i] * part_with(i, @write_groups, writes)
     peak = max(peak, load)
@@ -61,18 +65,26 @@ fn part_with(replica: Size, groups: [BitSet], weights: [Weight]) -> F64 {
 test "the weights come within a millionth of the bound, however far apart the capacities are" {
   digits = each(0.0, 0.5, 3.0, 6.0, 9.0, 12.0, 18.0)
   var rng = random.new(1)
-  for _ in 0..1000 {
-    case = random_case(edit rng, digits)
-    found = balance(case.reads(), case.writes())
-    peak = case.peak(found.reads, found.writes)
-    expect found.lower_bound <= peak <= found.lower_bound * 1.000001
-  }
+  for _ in 0..1000 { expect random_case(small, edit rng, digits).is_solved() }
+}
+
+fn Case.is_solved(self) -> Bool {
+  found = balance(@reads(), @writes())
+  found.lower_bound <= @peak(found.reads, found.writes) <= found.lower_bound * 1.000001
+}
+
+// The first was spoiled by an unscaled column, and the second by uncorrected prices.
+test "large cases that rounding error can spoil are solved" {
+  (digits, position) = each((12.0, 3091), (15.0, 85))
+  var rng = random.new(1)
+  for _ in 0..position { _ = random_case(large, edit rng, digits) }
+  expect random_case(large, edit rng, digits).is_solved()
 }
 
 test "no weights beat the bound, whatever prices it came from" (seed: u32) {
   var rng = random.new(seed)
-  case = random_case(edit rng, 1.0)
-  bound = lower_bound(case.reads(), case.writes(), List.filled_by(replica_count, _ => rng.float()))
+  case = random_case(small, edit rng, 1.0)
+  bound = lower_bound(case.reads(), case.writes(), List.filled_by(small.replicas, _ => rng.float()))
   best = balance(case.reads(), case.writes())
   expect bound <= case.peak(best.reads, best.writes)
 }
