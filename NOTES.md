@@ -13,3 +13,14 @@
 5. I'm never told that there's no quorum while the replicas that are up satisfy the rule.
 6. The list has every minimal group within the size limit, once, and nothing else.
 7. The reported loads are what the draws cause, and no choice of probabilities beats the reported bound.
+
+## Other rules
+- When some replicas are down, the groups that are up keep their tuned proportions. If all of those have a probability of zero, each listed group that's up is equally likely, whatever its members' capacities.
+- A name that isn't one of the replicas is refused, in a rule or in a list of those that are down. Names are compared exactly.
+- A replica that no rule names is allowed, and has no load.
+- A replica that's named twice in an `at_least` counts twice, which gives weighted votes.
+- `all_of([])` and `at_least(0, …)` are met by any group, and `any_of([])` by none. They're only refused if that makes a whole side miss the other, or have no groups.
+- Capacities are whole numbers from 1 up.
+- Only the peak load is minimized. So if `read_share` is 0 or 1, the side with no traffic gets valid but arbitrary probabilities.
+- `report` and `retune` need a listed group to be up on both sides, and `draw` only on its own.
+- The same setup always gives the same plan.
