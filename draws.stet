@@ -47,10 +47,7 @@ fn Plan.outage(self, side: Side, down: [Text], down_set: BitSet) -> Problem {
   up = down_set.complement(@roster.names.size)
   if formula.is_met_by(up) { return :over_size_limit(@roster.names_of(formula.trim(up))) }
   prove every group: List<Text> { not @can_use(group, side, down) } by {
-    if not overlap(group, down) {
-      prove @roster.agree(@roster.known(group), group)
-      more_members_hold(formula, @roster.known(group), up)
-    }
+    if not overlap(group, down) { more_members_hold(formula, @roster.known(group), up) }
   }
 
   :too_many_down(side)

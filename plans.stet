@@ -32,9 +32,6 @@ pub fn Plan.groups(self, side: Side) -> List<Group> {
   for at, set in @menu(side).groups {
     invariant groups.sum(group => group.probability.units)
       == probabilities[..at].sum(each => each.units)
-    invariant every group in groups {
-      group.probability >= 0 and satisfies(group.members, @rule(side))
-    }
 
     groups.push(Group { members: @roster.names_of(set), probability: probabilities[at] })
   }

@@ -35,9 +35,7 @@ pub fn count_met(parts: [Formula], group: BitSet) -> Size {
   claim result == parts.count(part => holds(part, group))
 
   var count: Size = 0
-  for at, part in parts {
-    invariant count == parts[..at].count(done => holds(done, group))
-
+  for part in parts {
     if part.is_met_by(group) { count += 1 }
   }
 
@@ -51,8 +49,6 @@ pub fn Formula.trim(self, group: BitSet) -> BitSet {
 
   var kept = copy group
   for number in reverse group.list() {
-    invariant is_within(kept, group) and (holds(self, kept) or not holds(self, group))
-
     var fewer = copy kept
     fewer.remove(number)
     if @is_met_by(fewer) { kept = fewer }

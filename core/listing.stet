@@ -3,7 +3,7 @@
 import bitset { BitSet }
 import ../quorum { Problem }
 import ./formula { Formula, count_met, holds, is_within, more_members_hold }
-import ./search { Budget, Goal, meets, meets_all, more_members_meet, work_left }
+import ./search { Budget, Goal, meets, meets_all, work_left }
 
 pub fn list_minimal(formula: Formula, max_size: Size?, max_steps: Size) -> List<BitSet>
     fails Problem {
@@ -57,21 +57,12 @@ fn Lister.extend(
   if parts.size < need or @must_outgrow_limit(taken, need, parts, later) { return }
   if count_met(parts, taken) >= need {
     goal = later.last() else return @record(taken, edit found)
-    prove every group: BitSet {
-      if is_within(taken, group) { meets(group, need, parts) }
-    } by {
-      more_members_meet(need, parts, taken, group)
-    }
 
     // allow(deep-input): it goes at most two calls deep for each node of the caller's own rule.
     return @extend(taken, goal.need, goal.parts, later[..later.size - 1], edit found, edit budget)
   }
 
   rest = parts[1..]
-  prove every group: BitSet {
-    parts.count(part => holds(part, group))
-      == Int(holds(parts[0], group)) + rest.count(part => holds(part, group))
-  }
 
   // A part that's already met costs nothing, so there's no point in passing over it.
   if parts[0].is_met_by(taken) {

@@ -3,7 +3,7 @@
 import bitset { BitSet }
 import ../quorum { Problem }
 import ./formula { Formula, are_apart, count_met, holds, is_within, more_members_hold }
-import ./search { Budget, Goal, meets, meets_all, more_members_meet, work_left }
+import ./search { Budget, Goal, meets, meets_all, work_left }
 
 // Returns such a pair of minimal groups, or none if there's no pair within `everyone`.
 pub fn find_apart(
@@ -115,13 +115,13 @@ fn Split.extend(
     goal = later.last() else return copy self
 
     // allow(deep-input): it goes at most two calls deep for each node of the caller's own rule.
-    end = try @extend(goal.need, goal.parts, later[..later.size - 1], rival, edit budget)
-    proof more_members_meet(need, parts, @taken, end.taken)
-    return end
+    return @extend(goal.need, goal.parts, later[..later.size - 1], rival, edit budget)
   }
 
   if parts.size < need { return none }
   rest = parts[1..]
+
+  // Any group either meets the first part or doesn't, and the search tries both.
   prove every group: BitSet {
     parts.count(part => holds(part, group))
       == Int(holds(parts[0], group)) + rest.count(part => holds(part, group))

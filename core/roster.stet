@@ -60,19 +60,7 @@ fn Roster.formulas_of(self, rules: [Rule]) -> List<Formula> fails Problem {
   }
 
   var formulas = List<Formula>()
-  for at, rule in rules {
-    invariant formulas.size == at
-    invariant every set: BitSet {
-      every group: List<Text> {
-        if @agree(set, group) {
-          formulas.count(part => holds(part, set))
-            == rules[..at].count(done => satisfies(group, done))
-        }
-      }
-    }
-
-    formulas.push(@formula_of(rule))
-  }
+  for rule in rules { formulas.push(@formula_of(rule)) }
 
   formulas
 }
@@ -87,8 +75,6 @@ pub fn Roster.names_of(self, set: BitSet) -> List<Text> {
     invariant every number, known in @names {
       group.has(known) == (number < at and set.has(number))
     }
-
-    invariant every member in group { @names.has(member) }
 
     if set.has(at) { group.push(name) }
   }

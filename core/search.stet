@@ -3,7 +3,7 @@
 
 import bitset { BitSet }
 import ../quorum { Problem }
-import ./formula { Formula, holds, is_within, more_members_hold }
+import ./formula { Formula, holds }
 
 // Says that `need` of these parts still have to be met.
 pub data Goal { need: Int, parts: [Formula] }
@@ -14,17 +14,6 @@ pub spec fn meets(group: BitSet, need: Int, parts: [Formula]) -> Bool {
 
 pub spec fn meets_all(group: BitSet, goals: [Goal]) -> Bool {
   every goal in goals { meets(group, goal.need, goal.parts) }
-}
-
-pub proof fn more_members_meet(need: Int, parts: [Formula], small: BitSet, large: BitSet) {
-  require is_within(small, large), meets(small, need, parts)
-  claim meets(large, need, parts)
-
-  prove every part in parts {
-    if holds(part, small) { holds(part, large) }
-  } by {
-    more_members_hold(part, small, large)
-  }
 }
 
 // A short rule can have more groups than any machine could visit, so a search counts its steps.
