@@ -63,29 +63,33 @@ pub fn balance(reads: Demand, writes: Demand) -> Balance {
 }
 
 fn solve(reads: Demand, writes: Demand) -> Simplex<Column> {
-  last_row = reads.costs.size
-  var simplex = Simplex<Column>.new(List.filled(last_row, 1.0) + [0.0])
-  for _ in 0..max_pivots_per_row * (last_row + 1) {
-    prices = simplex.prices()
-    cheapest_row = prices.find_min_by(price => price) else panic("there's always a last row")
-    (read_group, read_price) = reads.cheapest(prices)
-    (write_group, write_price) = writes.cheapest(prices)
-    read_gain = 1.0 - read_price - prices[last_row]
-    write_gain = prices[last_row] - write_price
-    has_moved = if -prices[cheapest_row] > least_gain {
-      simplex.relax(cheapest_row)
-    } else if max(read_gain, write_gain) <= least_gain {
-      false
-    } else if read_gain > write_gain {
-      simplex.enter(:reading(read_group), 1.0, reads.loads(read_group) + [1.0])
-    } else {
-      simplex.enter(:writing(write_group), 0.0, writes.loads(write_group) + [-1.0])
-    }
-
-    if not has_moved { break }
+  rows = reads.costs.size + 1
+  var simplex = Simplex<Column>.new(List.filled(rows - 1, 1.0) + [0.0])
+  for _ in 0..max_pivots_per_row * rows {
+    if not improve(edit simplex, reads, writes) { break }
   }
 
   simplex
+}
+
+// Makes one pivot, or returns false if none would gain anything.
+fn improve(edit simplex: Simplex<Column>, reads: Demand, writes: Demand) -> Bool {
+  prices = simplex.prices()
+  cheapest_row = prices.find_min_by(price => price) else panic("there's always a last row")
+  if -prices[cheapest_row] > least_gain { return simplex.relax(cheapest_row) }
+
+  last_row = reads.costs.size
+  (read_group, read_price) = reads.cheapest(prices)
+  (write_group, write_price) = writes.cheapest(prices)
+  read_gain = 1.0 - read_price - prices[last_row]
+  write_gain = prices[last_row] - write_price
+  if max(read_gain, write_gain) <= least_gain {
+    false
+  } else if read_gain > write_gain {
+    simplex.enter(:reading(read_group), 1.0, reads.loads(read_group) + [1.0])
+  } else {
+    simplex.enter(:writing(write_group), 0.0, writes.loads(write_group) + [-1.0])
+  }
 }
 
 // The busiest replica's load is at least any weighted mean of the loads. With the prices as the
@@ -99,16 +103,23 @@ fn lower_bound(reads: Demand, writes: Demand, prices: [F64]) -> F64 {
 
 // Returns the group whose loads cost the least at these prices, and what they cost.
 fn Demand.cheapest(self, prices: [F64]) -> (Size, F64) {
-  charges = List.filled_by(@costs.size, i => prices[i] * @costs[i])
+  charges = List.filled_by(@costs.size, i => {
+    if @excluded.has(i) { F64.infinity() } else { prices[i] * @costs[i] }
+  })
+
   var best: Size = 0, best_price = F64.infinity()
   for at, group in @groups {
-    if group.has_any(@excluded) { continue }
-    var price = 0.0
-    for member in group.iter() { price += charges[member] }
+    price = price_of(group, charges)
     if price < best_price { (best, best_price) = (at, price) }
   }
 
   (best, best_price)
+}
+
+inline fn price_of(group: BitSet, charges: [F64]) -> F64 {
+  var price = 0.0
+  for member in group.iter() { price += charges[member] }
+  price
 }
 
 // Returns a cost that some member of every group reaches.

@@ -1,122 +1,113 @@
 // The revised simplex method, which maximizes a total gain while each row stays within its limit.
 // It never sees the whole matrix: the caller reads the prices, and offers a column that's worth
 // more than it costs.
+//
+// It works in wide floats. A side with a billionth of the traffic has real pivots that are as small
+// as an F64's rounding errors, so no threshold could tell the two apart.
 
-import math
 import random
+import ./wide { Wide }
 
 // A smaller pivot may be nothing but rounding error.
-const least_pivot = 1e-9
+const least_pivot = 1e-16
 
-// Equal capacities make many rows tie, and ties let the method go in circles. So while it chooses
-// pivots, each limit is raised by a different amount, up to this.
-const max_nudge = 1e-9
+// Equal capacities make many rows tie, and ties let the method go in circles. So each limit is
+// raised by a different amount, up to this.
+const max_nudge = 1e-18
 
 // A variable of the current solution. `id` is the caller's, or none for a row's unused room. Its
 // column and gain have been divided by `scale`.
-type Variable<Id: Plain> {
-  id: Id?,
-  gain: F64,
-  scale: F64,
-  column: List<F64>,
-  nudged_amount: F64,
-  inverse_row: List<F64>,
-}
+type Variable<Id: Plain> { id: Id?, scale: F64, amount: Wide, inverse_row: List<Wide> }
 
-pub type Simplex<Id: Plain> { limits: List<F64>, basis: List<Variable<Id>> }
+// One of a column's entries that isn't zero.
+type Entry { row: Size, value: Wide }
+
+pub type Simplex<Id: Plain> { basis: List<Variable<Id>>, wide_prices: List<Wide> }
 
 // Starts with no columns, so no limit may be negative.
-pub fn Simplex.new(take limits: List<F64>) -> Simplex<Id> {
+pub fn Simplex.new(limits: [F64]) -> Simplex<Id> {
   var rng = random.new(0), basis = List<Variable<Id>>()
   for row, limit in limits {
-    nudged_amount = limit + max_nudge * (1.0 + rng.float()) / 2.0
-    column = unit(limits.size, row)
-    basis.push(Variable {
-      id: none,
-      gain: 0.0,
-      scale: 1.0,
-      column,
-      nudged_amount,
-      inverse_row: column,
-    })
+    amount = Wide(limit).plus_product(Wide(max_nudge), Wide((1.0 + rng.float()) / 2.0))
+    inverse_row = unit(limits.size, row).map(entry => Wide(entry))
+    basis.push(Variable { id: none, scale: 1.0, amount, inverse_row })
   }
 
-  Simplex { limits, basis }
+  Simplex { basis, wide_prices: List.filled(limits.size, Wide(0.0)) }
 }
 
 // Returns how much the gain would rise for each unit that's added to each row's limit.
-pub fn Simplex.prices(self) -> List<F64> {
-  var prices = List.filled(@limits.size, 0.0)
-  for variable in @basis { add_scaled(edit prices, variable.gain, variable.inverse_row) }
-
-  // Each column in use should cost just what it gains. This corrects them as `express` does.
-  missed = @basis.map(variable => variable.gain - math.dot(variable.column, prices))
-  for row, variable in @basis { add_scaled(edit prices, missed[row], variable.inverse_row) }
-  prices
-}
+pub fn Simplex.prices(self) -> List<F64> { @wide_prices.map(price => price.high) }
 
 // Uses as much of this column as the limits allow. Returns false, and changes nothing, if no limit
 // holds it back.
 pub fn Simplex.enter(edit self, id: Id?, gain: F64, entries: [F64]) -> Bool {
-  // With no entry above 1, an error in an amount can't cause a larger one in a row.
-  var scale = 1.0
-  for entry in entries { scale = max(scale, entry.abs()) }
-  column = entries.map(entry => entry / scale)
-
-  rates = @express(column)
-  leaving = @first_to_run_out(rates) else return false
-  nudged_amount = @basis[leaving].nudged_amount / rates[leaving]
-  inverse_row = @basis[leaving].inverse_row.map(entry => entry / rates[leaving])
-  for row, rate in rates {
-    @basis[row].nudged_amount -= rate * nudged_amount
-    add_scaled(edit @basis[row].inverse_row, -rate, inverse_row)
+  scale = scale_of(entries)
+  var column = List<Entry>()
+  for row, entry in entries {
+    if entry != 0.0 { column.push(Entry { row, value: Wide(entry / scale) }) }
   }
 
-  @basis[leaving] = Variable { id, gain: gain / scale, scale, column, nudged_amount, inverse_row }
+  rates = @basis.map(variable => dot(column, variable.inverse_row))
+  (leaving, amount) = @first_to_run_out(rates) else return false
+  inverse_row = @basis[leaving].inverse_row.map(entry => entry.over(rates[leaving]))
+  for row, rate in rates {
+    @basis[row].amount = @basis[row].amount.plus_product(rate.negated(), amount)
+    add_scaled(edit @basis[row].inverse_row, rate.negated(), inverse_row)
+  }
+
+  // The prices move until this column costs just what it gains, like the others in use.
+  profit = Wide(gain / scale).plus_product(Wide(-1.0), dot(column, @wide_prices))
+  add_scaled(edit @wide_prices, profit, inverse_row)
+  @basis[leaving] = Variable { id, scale, amount, inverse_row }
   true
 }
 
 // Stops filling a row to its limit, which gains something if its price is negative.
-pub fn Simplex.relax(edit self, row: Size) -> Bool { @enter(none, 0.0, unit(@limits.size, row)) }
+pub fn Simplex.relax(edit self, row: Size) -> Bool { @enter(none, 0.0, unit(@basis.size, row)) }
 
-// Returns the columns in use and how much of each, for the true limits.
+// Returns the columns in use and how much of each.
 pub fn Simplex.amounts(self) -> List<(Id, F64)> {
-  var amounts = List<(Id, F64)>()
-  for row, amount in @express(@limits) {
-    if @basis[row].id is some(id) { amounts.push((id, amount / @basis[row].scale)) }
-  }
-
-  amounts
+  @basis.filter_map(variable => (try variable.id, variable.amount.high / variable.scale))
 }
 
-// Returns the amounts of the basis's columns that add up to the target. Each pivot adds error to
-// the inverse, so a second pass solves for what the first one missed.
-fn Simplex.express(self, target: [F64]) -> List<F64> {
-  var amounts = @basis.map(variable => math.dot(variable.inverse_row, target)), missed = copy target
-  for row, variable in @basis { add_scaled(edit missed, -amounts[row], variable.column) }
-  for row, variable in @basis { amounts[row] += math.dot(variable.inverse_row, missed) }
-  amounts
-}
-
-fn Simplex.first_to_run_out(self, rates: [F64]) -> Size? {
-  var first: Size? = none, least_room = F64.infinity()
+// Returns the variable that reaches zero first as a column enters, and the column's amount by then.
+fn Simplex.first_to_run_out(self, rates: [Wide]) -> (Size, Wide)? {
+  var first: Size? = none, least_room = Wide(F64.infinity())
   for row, rate in rates {
-    if rate > least_pivot and @basis[row].nudged_amount / rate < least_room {
-      first = row
-      least_room = @basis[row].nudged_amount / rate
-    }
+    if rate.high <= least_pivot { continue }
+    room = @basis[row].amount.over(rate)
+    if room.is_below(least_room) { (first, least_room) = (row, room) }
   }
 
-  first
+  // Passing over a tiny pivot can leave an amount just below zero, which mustn't spread.
+  (try first, if least_room.high < 0.0 { Wide(0.0) } else { least_room })
+}
+
+// With no entry above 1, an error in an amount can't cause a larger one in a row. The scale is a
+// power of two, so that dividing by it is exact.
+fn scale_of(entries: [F64]) -> F64 {
+  var largest = 1.0
+  for entry in entries { largest = max(largest, entry.abs()) }
+  1.0.ldexp(largest.frexp().1)
 }
 
 fn unit(size: Size, at: Size) -> List<F64> {
   List.filled_by(size, i => if i == at { 1.0 } else { 0.0 })
 }
 
-simd fn add_scaled(edit target: [F64], factor: F64, source: [F64]) {
+fn dot(column: [Entry], values: [Wide]) -> Wide {
+  var total = Wide(0.0)
+  for entry in column {
+    if values[entry.row].high != 0.0 { total = total.plus_product(entry.value, values[entry.row]) }
+  }
+
+  total
+}
+
+simd fn add_scaled(edit target: [Wide], factor: Wide, source: [Wide]) {
   require target.size == source.size
 
-  if factor == 0.0 { return }
-  for i in 0..target.size { target[i] += factor * source[i] }
+  if factor.high == 0.0 { return }
+  for i in 0..target.size { target[i] = target[i].plus_product(factor, source[i]) }
 }

@@ -1,0 +1,25 @@
+// Setups that rounding error once spoiled.
+
+import quorum { Rule, Setup, replicas, tune }
+import ./model { even_setup }
+
+fn reaches(setup: Setup, best: F64) -> Bool {
+  report = tune(setup).report()
+  best * (1.0 - 1e-6) <= report.lower_bound <= report.peak_load <= best * (1.0 + 1e-6)
+    and report.possible_improvement() < 1e-6
+}
+
+test "the bound is tight when one request in ten million is a read" {
+  (three, four) = (replicas(["b", "c", "d"]), replicas(["e", "f", "g", "h"]))
+  reads: Rule = :at_least(2, [:replica("a"), :any_of(three), :all_of(four)])
+  writes: Rule = :at_least(2, [:replica("a"), :all_of(three), :any_of(four)])
+  expect reaches(Setup { ..even_setup(reads, writes), read_share: 1e-7 }, 0.5)
+}
+
+test "a plan is found when one request in a billion is a write" {
+  (three, two) = (replicas(["a", "b", "c"]), replicas(["h", "i"]))
+  middle: Rule = :at_least(2, replicas(["e", "f", "g"]))
+  reads: Rule = :at_least(4, [:all_of(three), :replica("d"), middle, :all_of(two), :replica("j")])
+  writes: Rule = :at_least(2, [:any_of(three), :replica("d"), middle, :any_of(two), :replica("j")])
+  expect reaches(Setup { ..even_setup(reads, writes), read_share: 0.999999999 }, 0.75)
+}
