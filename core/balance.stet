@@ -14,7 +14,8 @@ const least_gain = 1e-11
 
 // A replica whose cost is this many times the bottleneck's could take almost none of the traffic,
 // and would swamp the other numbers in the matrix. It's left out, and the bound allows for that.
-const max_relative_cost = 1e7
+// Each one that's left out widens the gap by about the inverse of this, and there may be thousands.
+const max_relative_cost = 1e12
 
 // An amount below this is rounding error, since each side's amounts add up to at least a half.
 const least_amount = 1e-13

@@ -7,6 +7,10 @@ pub type Probability = Decimal(15)
 // The number of units in a probability of one.
 const certain = 1_000_000_000_000_000
 
+// Below this many units, one more could matter: the group may have a replica that's so slow that
+// its share already fills it.
+const few_units = 1e9
+
 // Returns probabilities in proportion to the amounts, of which none is negative and some is
 // positive.
 pub fn normalize(amounts: [F64]) -> List<Probability> {
@@ -14,7 +18,10 @@ pub fn normalize(amounts: [F64]) -> List<Probability> {
 
   total = math.sum(amounts)
   apportion(amounts.map(amount => {
-    units = (amount / total * F64(certain)).round()
+    exact = amount / total * F64(certain)
+
+    // A small share is rounded down, with room for the unit that `apportion` may carry to it.
+    units = if exact < few_units { max(exact.floor() - 1.0, 0.0) } else { exact.round() }
     Size(units.to_int(0, certain) else panic("an amount is a part of the total"))
   }))
 }

@@ -9,3 +9,12 @@ test "each probability is close to its part of the total" (first: u16, others: L
     expect (F64(probability) - amounts[at] / math.sum(amounts)).abs() < 1e-13
   }
 }
+
+test "a tiny probability is never rounded up" (tiny: [u16; 8]) {
+  amounts = [3e13, 7e13] + tiny.map(amount => F64(amount) / 7.0)
+  for at, probability in normalize(amounts) {
+    if at >= 2 {
+      expect F64(probability) <= amounts[at] / math.sum(amounts) * (1.0 + 1e-12)
+    }
+  }
+}
