@@ -36,11 +36,16 @@ pub data Balance { reads: List<Weight>, writes: List<Weight>, lower_bound: F64 }
 type Column = reading(Size) | writing(Size)
 
 pub fn balance(reads: Demand, writes: Demand) -> Balance {
+  balance_within(reads, writes, max_pivots_per_row * (reads.costs.size + 1))
+}
+
+fn balance_within(reads: Demand, writes: Demand, max_pivots: Int) -> Balance {
   require reads.costs.size == writes.costs.size
+  claim not result.reads.is_empty() and not result.writes.is_empty()
 
   // In these units the best load is between 1 / replicas and 2, whatever the capacities are.
   unit = max(reads.bottleneck(), writes.bottleneck())
-  simplex = solve(reads.scaled(unit), writes.scaled(unit))
+  simplex = solve(reads.scaled(unit), writes.scaled(unit), max_pivots)
 
   var read_weights = List<Weight>(), write_weights = List<Weight>()
   for (column, amount) in simplex.amounts() {
@@ -50,6 +55,10 @@ pub fn balance(reads: Demand, writes: Demand) -> Balance {
       :writing(group) => write_weights.push(Weight { group, amount })
     }
   }
+
+  // A run that ended early may have nothing for a side. Any group is safe, and the gap will show.
+  if read_weights.is_empty() { read_weights.push(reads.first_group()) }
+  if write_weights.is_empty() { write_weights.push(writes.first_group()) }
 
   solved = simplex.prices()
   prices = List.filled_by(reads.costs.size, i => {
@@ -63,10 +72,9 @@ pub fn balance(reads: Demand, writes: Demand) -> Balance {
   }
 }
 
-fn solve(reads: Demand, writes: Demand) -> Simplex<Column> {
-  rows = reads.costs.size + 1
-  var simplex = Simplex<Column>.new(List.filled(rows - 1, 1.0) + [0.0])
-  for _ in 0..max_pivots_per_row * rows {
+fn solve(reads: Demand, writes: Demand, max_pivots: Int) -> Simplex<Column> {
+  var simplex = Simplex<Column>.new(List.filled(reads.costs.size, 1.0) + [0.0])
+  for _ in 0..max_pivots {
     if not improve(edit simplex, reads, writes) { break }
   }
 
@@ -96,7 +104,9 @@ fn improve(edit simplex: Simplex<Column>, reads: Demand, writes: Demand) -> Bool
 // The busiest replica's load is at least any weighted mean of the loads. With the prices as the
 // weights, that mean is least when each side only uses its cheapest group.
 fn lower_bound(reads: Demand, writes: Demand, prices: [F64]) -> F64 {
-  mean = (reads.cheapest(prices).1 + writes.cheapest(prices).1) / math.sum(prices)
+  total = math.sum(prices)
+  if total == 0.0 { return 0.0 }
+  mean = (reads.cheapest(prices).1 + writes.cheapest(prices).1) / total
 
   // No term is negative, so this covers the rounding of each cost, product and sum.
   mean * (1.0 - F64(2 * prices.size + 16) * F64.epsilon())
@@ -134,6 +144,11 @@ fn Demand.bottleneck(self) -> F64 {
   }
 
   least
+}
+
+fn Demand.first_group(self) -> Weight {
+  at = @groups.find_where(group => not group.has_any(@excluded))
+  Weight { group: at else panic("some group avoids the excluded replicas"), amount: 1.0 }
 }
 
 fn Demand.loads(self, group: Size) -> List<F64> {

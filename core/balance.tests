@@ -88,3 +88,15 @@ test "no weights beat the bound, whatever prices it came from" (seed: u32) {
   best = balance(case.reads(), case.writes())
   expect bound <= case.peak(best.reads, best.writes)
 }
+
+test "a run that's cut short still gives usable weights and a true bound" (seed: u32) {
+  var rng = random.new(seed)
+  case = random_case(small, edit rng, 3.0)
+  best = balance(case.reads(), case.writes())
+  best_peak = case.peak(best.reads, best.writes)
+  for max_pivots in 0..12 {
+    found = balance_within(case.reads(), case.writes(), max_pivots)
+    expect [found.reads, found.writes].all(weights => weights.any(weight => weight.amount > 0.0))
+    expect 0.0 <= found.lower_bound <= best_peak
+  }
+}
