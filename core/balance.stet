@@ -114,12 +114,19 @@ fn lower_bound(reads: Demand, writes: Demand, prices: [F64]) -> F64 {
 
 // Returns the group whose loads cost the least at these prices, and what they cost.
 fn Demand.cheapest(self, prices: [F64]) -> (Size, F64) {
-  charges = List.filled_by(@costs.size, i => {
+  cheapest_of(@groups, List.filled_by(@costs.size, i => {
     if @excluded.has(i) { F64.infinity() } else { prices[i] * @costs[i] }
-  })
+  }))
+}
+
+fn cheapest_of(groups: [BitSet], charges: [F64]) -> (Size, F64) {
+  // Tuning and the bound both rely on this, so they'd still agree if it missed a group.
+  claim every group in groups { not (price_of(group, charges) < result.1) }
+  claim result.1 == F64.infinity()
+    or result.0 < groups.size and result.1 == price_of(groups[result.0], charges)
 
   var best: Size = 0, best_price = F64.infinity()
-  for at, group in @groups {
+  for at, group in groups {
     price = price_of(group, charges)
     if price < best_price { (best, best_price) = (at, price) }
   }

@@ -1,5 +1,6 @@
 // Runs large rules through a built program, prints the times, and fails if a plan isn't within a
-// millionth of its bound.
+// millionth of its bound. Tuning and the bound could go wrong together, so both are also compared
+// with the best load for equal capacities, which is known by symmetry.
 
 import quorum { Replica, Rule, Setup, majority, replicas }
 import random
@@ -8,7 +9,7 @@ fn numbered(from: Int, to: Int) -> List<Rule> {
   replicas(List.filled_by(to - from, i => "n{from + i}"))
 }
 
-fn measure(title: Str, reads: Rule, writes: Rule) {
+fn measure(title: Str, reads: Rule, writes: Rule, best_even_load: F64) {
   var rng = random.new(1)
   names = Rule.all_of([reads, writes]).names()
   members = names.map(name => Replica { name, capacity: rng.between(900, 1100) })
@@ -21,26 +22,38 @@ fn measure(title: Str, reads: Rule, writes: Rule) {
 
   improvement = plan.report().possible_improvement()
   if not (0.0 <= improvement < 1e-6) { panic("{title} is {improvement} from its bound") }
+
+  even = names.map(name => Replica { name })
+  report = quorum.tune(Setup { replicas: even, reads, writes, read_share: 0.8 }).report()
+  for load in [report.peak_load, report.lower_bound] {
+    if not ((load / best_even_load - 1.0).abs() < 1e-9) {
+      panic("{title} has a load or a bound of {load}, and not {best_even_load}")
+    }
+  }
 }
 
 fn main() {
   for count in [15, 23] {
     rule = majority(numbered(0, count))
-    measure("majorities of {count}", rule, rule)
+    measure("majorities of {count}", rule, rule, F64(count / 2 + 1) / F64(count))
   }
 
   regions = majority(List.filled_by(5, i => majority(numbered(5 * i, 5 * i + 5))))
-  measure("a majority of five majorities of five", regions, regions)
+  measure("a majority of five majorities of five", regions, regions, 9.0 / 25.0)
 
   joint: Rule = :all_of([majority(numbered(0, 13)), majority(numbered(3, 16))])
-  measure("two majorities of 13 that share 10", joint, joint)
+  measure("two majorities of 13 that share 10", joint, joint, 7.0 / 13.0)
 
   rows = List.filled_by(30, row => Rule.all_of(numbered(30 * row, 30 * row + 30)))
   columns = List.filled_by(30, column => {
     Rule.all_of(List.filled_by(30, row => Rule.replica("n{30 * row + column}")))
   })
 
-  measure("a grid of 30 by 30", :any_of(rows), :any_of(columns))
-  measure("2 and 299 of 300", :at_least(2, numbered(0, 300)), :at_least(299, numbered(0, 300)))
-  measure("one and all of 1,000", :any_of(numbered(0, 1000)), :all_of(numbered(0, 1000)))
+  measure("a grid of 30 by 30", :any_of(rows), :any_of(columns), 1.0 / 30.0)
+
+  (two, most) = (Rule.at_least(2, numbered(0, 300)), Rule.at_least(299, numbered(0, 300)))
+  measure("2 and 299 of 300", two, most, (0.8 * 2.0 + 0.2 * 299.0) / 300.0)
+
+  thousand = numbered(0, 1000)
+  measure("one and all of 1,000", :any_of(thousand), :all_of(thousand), 0.8 / 1000.0 + 0.2)
 }

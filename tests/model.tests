@@ -2,6 +2,7 @@
 
 import quorum { Replica, Rule, Setup }
 import random
+import ./systems { dual }
 
 pub const names: List<Text> = ["a", "b", "c", "d", "e", "f"]
 
@@ -57,16 +58,6 @@ pub fn all_groups() -> List<List<Text>> { List.filled_by(1 << names.size, bits =
 pub fn is_minimal(group: [Text], rule: Rule) -> Bool {
   rule.is_met_by(group)
     and group.all(dropped => not rule.is_met_by(group.filter(name => name != dropped)))
-}
-
-// Returns the rule that a group overlaps every group of this one.
-fn dual(rule: Rule) -> Rule {
-  match rule {
-    :replica(name) => :replica(name)
-    :all_of(parts) => :any_of(parts.map(part => dual(part)))
-    :any_of(parts) => :all_of(parts.map(part => dual(part)))
-    :at_least(need, parts) => :at_least(parts.size - need + 1, parts.map(part => dual(part)))
-  }
 }
 
 // A generated setup, whose rules always overlap.

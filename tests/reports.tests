@@ -1,6 +1,7 @@
 import quorum { Replica, Rule, Setup, majority, replicas, tune }
 import random
 import ./model { Cluster, even_setup, group_of, is_near, names, numbered }
+import ./systems { is_best, random_setup }
 
 test "the loads follow from the listed probabilities, and reach the bound" (cluster: Cluster) {
   setup = cluster.setup()
@@ -48,12 +49,25 @@ fn has_best_load(setup: Setup, load: F64) -> Bool {
   is_near(report.peak_load, load) and is_near(report.lower_bound, load)
 }
 
-// By symmetry, the best load in these three is the mean size of a group over the number of
-// replicas.
+// By symmetry, the best load of majorities, a grid or the Fano plane is the mean size of a group
+// over the number of replicas.
 test "majorities have their known load" {
   count = each(1..=11)
   rule = majority(replicas(numbered(count)))
   expect has_best_load(even_setup(rule, rule), F64(count / 2 + 1) / F64(count))
+}
+
+// Each side has 6,435 groups, and all of the first 3,432 have the first replica.
+test "majorities of 15 serve 1,875 requests if each replica serves 1,000" {
+  rule = majority(replicas(numbered(15)))
+  members = numbered(15).map(name => Replica { name, capacity: 1000 })
+  expect has_best_load(Setup { ..even_setup(rule, rule), replicas: members }, 1.0 / 1875.0)
+}
+
+test "nested rules over 8 to 16 replicas reach the load that a formula gives" (seed: u32) {
+  var rng = random.new(seed)
+  setup = random_setup(Size(rng.between(8, 16)), edit rng)
+  expect is_best(tune(setup), setup, [])
 }
 
 test "a grid of rows and columns has its known load" {
