@@ -100,3 +100,20 @@ test "a run that's cut short still gives usable weights and a true bound" (seed:
     expect 0.0 <= found.lower_bound <= best_peak
   }
 }
+
+// Each side has up to four groups for each replica, and each capacity is one of two.
+fn crowded_case(seed: u32) -> Case {
+  var rng = random.new(seed)
+  shape = Shape { replicas: 60, max_groups: 240, min_members: 1, max_members: rng.between(2, 30) }
+  Case {
+    read_groups: random_groups(shape, edit rng),
+    write_groups: random_groups(shape, edit rng),
+    read_costs: List.filled_by(shape.replicas, _ => if rng.chance(0.5) { 0.5 } else { 0.5e-7 }),
+    write_costs: List.filled_by(shape.replicas, _ => if rng.chance(0.5) { 0.5 } else { 0.5e-7 }),
+  }
+}
+
+// These fail if a tiny pivot is taken where a large one nearly ties with it.
+test "many groups whose rows nearly tie are solved" {
+  expect crowded_case(each(3185, 3555, 7766, 7909, 8264, 9755)).is_solved()
+}

@@ -12,8 +12,11 @@ import ./wide { Wide }
 const least_pivot = 1e-16
 
 // Equal capacities make many rows tie, and ties let the method go in circles. So each limit is
-// raised by a different amount, up to this.
+// raised by a different amount, up to this, and so is any variable that reaches zero and stays.
 const max_nudge = 1e-18
+
+// A pivot may take a variable this far below zero. It's put back, at the cost of such an error.
+const max_overshoot = 1e-13
 
 // A variable of the current solution. `id` is the caller's, or none for a row's unused room. Its
 // column and gain have been divided by `scale`.
@@ -22,18 +25,18 @@ type Variable<Id: Plain> { id: Id?, scale: F64, amount: Wide, inverse_row: List<
 // One of a column's entries that isn't zero.
 type Entry { row: Size, value: Wide }
 
-pub type Simplex<Id: Plain> { basis: List<Variable<Id>>, wide_prices: List<Wide> }
+pub type Simplex<Id: Plain> { basis: List<Variable<Id>>, wide_prices: List<Wide>, rng: random.Rng }
 
 // Starts with no columns, so no limit may be negative.
 pub fn Simplex.new(limits: [F64]) -> Simplex<Id> {
   var rng = random.new(0), basis = List<Variable<Id>>()
   for row, limit in limits {
-    amount = Wide(limit).plus_product(Wide(max_nudge), Wide((1.0 + rng.float()) / 2.0))
+    amount = Wide(limit).plus_product(Wide(1.0), nudge(edit rng))
     inverse_row = unit(limits.size, row).map(entry => Wide(entry))
     basis.push(Variable { id: none, scale: 1.0, amount, inverse_row })
   }
 
-  Simplex { basis, wide_prices: List.filled(limits.size, Wide(0.0)) }
+  Simplex { basis, wide_prices: List.filled(limits.size, Wide(0.0)), rng }
 }
 
 // Returns how much the gain would rise for each unit that's added to each row's limit.
@@ -49,10 +52,12 @@ pub fn Simplex.enter(edit self, id: Id?, gain: F64, entries: [F64]) -> Bool {
   }
 
   rates = @basis.map(variable => dot(column, variable.inverse_row))
-  (leaving, amount) = @first_to_run_out(rates) else return false
+  leaving = @first_to_run_out(rates) else return false
+  amount = @basis[leaving].amount.over(rates[leaving])
   inverse_row = @basis[leaving].inverse_row.map(entry => entry.over(rates[leaving]))
   for row, rate in rates {
-    @basis[row].amount = @basis[row].amount.plus_product(rate.negated(), amount)
+    left = @basis[row].amount.plus_product(rate.negated(), amount)
+    @basis[row].amount = if left.high > 0.0 { left } else { nudge(edit @rng) }
     add_scaled(edit @basis[row].inverse_row, rate.negated(), inverse_row)
   }
 
@@ -71,18 +76,26 @@ pub fn Simplex.amounts(self) -> List<(Id, F64)> {
   @basis.filter_map(variable => (try variable.id, variable.amount.high / variable.scale))
 }
 
-// Returns the variable that reaches zero first as a column enters, and the column's amount by then.
-fn Simplex.first_to_run_out(self, rates: [Wide]) -> (Size, Wide)? {
-  var first: Size? = none, least_room = Wide(F64.infinity())
+// Returns a variable that reaches zero first as a column enters, give or take `max_overshoot`. Of
+// those it picks the largest pivot, since a few tiny ones would use up all the digits (Harris).
+fn Simplex.first_to_run_out(self, rates: [Wide]) -> Size? {
+  var room = F64.infinity()
   for row, rate in rates {
     if rate.high <= least_pivot { continue }
-    room = @basis[row].amount.over(rate)
-    if room.is_below(least_room) { (first, least_room) = (row, room) }
+    room = min(room, (@basis[row].amount.high + max_overshoot) / rate.high)
   }
 
-  // Passing over a tiny pivot can leave an amount just below zero, which mustn't spread.
-  (try first, if least_room.high < 0.0 { Wide(0.0) } else { least_room })
+  var first: Size? = none, pivot = least_pivot
+  for row, rate in rates {
+    if rate.high > pivot and @basis[row].amount.high / rate.high <= room {
+      (first, pivot) = (row, rate.high)
+    }
+  }
+
+  first
 }
+
+fn nudge(edit rng: random.Rng) -> Wide { Wide(max_nudge * (1.0 + rng.float()) / 2.0) }
 
 // With no entry above 1, an error in an amount can't cause a larger one in a row. The scale is a
 // power of two, so that dividing by it is exact.

@@ -7,10 +7,6 @@ pub inline fn Wide.new(value: F64) -> Wide { Wide { high: value, low: 0.0 } }
 
 pub inline fn Wide.negated(self) -> Wide { Wide { high: -@high, low: -@low } }
 
-pub fn Wide.is_below(self, other: Wide) -> Bool {
-  @high < other.high or (@high == other.high and @low < other.low)
-}
-
 // Returns self + a * b, with an error of about 1e-32 times the larger term.
 pub inline fn Wide.plus_product(self, a: Wide, b: Wide) -> Wide {
   product = a.high * b.high

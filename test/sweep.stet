@@ -28,17 +28,20 @@ fn is_tangled_setup_solved(count: Size, edit rng: random.Rng) -> Bool {
   0.0 <= plan.report().possible_improvement() < 1e-6
 }
 
-fn main() {
+fn main() -> u8 {
   var seed = Env.args().first()?.to_u64() else 0
   for (fewest, most, runs) in [(3, 14, 40_000), (15, 24, 2000)] {
     for _ in 0..runs {
       var rng = random.new(seed)
       count = Size(rng.between(fewest, most))
       if not (is_plain_setup_solved(count, edit rng) and is_tangled_setup_solved(count, edit rng)) {
-        panic("seed {seed}, with {count} replicas, isn't tuned to within a millionth of the best")
+        Log.line("seed {seed}, with {count} replicas, isn't within a millionth of the best")
+        return 1
       }
 
       seed += 1
     }
   }
+
+  0
 }
