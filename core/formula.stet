@@ -22,6 +22,27 @@ pub spec fn are_apart(a: BitSet, b: BitSet) -> Bool {
   every number: Int { not (a.has(number) and b.has(number)) }
 }
 
+pub spec fn are_same(a: BitSet, b: BitSet) -> Bool {
+  every number: Int { a.has(number) == b.has(number) }
+}
+
+// The group is sufficient, and no smaller part of it is.
+pub spec fn is_minimal_set(formula: Formula, group: BitSet) -> Bool {
+  holds(formula, group) and every smaller: BitSet {
+    if is_within(smaller, group) and holds(formula, smaller) { is_within(group, smaller) }
+  }
+}
+
+// How many times the formula names this replica.
+pub spec fn mentions(formula: Formula, number: Int) -> Int {
+  claim result >= 0
+
+  match formula {
+    :member(named) => Int(named == number)
+    :threshold(_, parts) => parts.sum(part => mentions(part, number))
+  }
+}
+
 pub fn Formula.is_met_by(self, group: BitSet) -> Bool {
   claim result == holds(self, group)
 
@@ -44,13 +65,27 @@ pub fn count_met(parts: [Formula], group: BitSet) -> Size {
 
 // Drops members from a sufficient group until it needs all that are left.
 pub fn Formula.trim(self, group: BitSet) -> BitSet {
-  claim if holds(self, group) { holds(self, result) }
+  claim if holds(self, group) { is_minimal_set(self, result) }
   claim is_within(result, group)
 
   var kept = copy group
-  for number in reverse group.list() {
+  members = group.list()
+  for at, number in reverse members {
+    invariant is_within(kept, group) and if holds(self, group) { holds(self, kept) }
+    invariant every smaller: BitSet {
+      if is_within(smaller, kept) and holds(self, smaller) {
+        every i in at..members.size { smaller.has(members[i]) == kept.has(members[i]) }
+      }
+    }
+
     var fewer = copy kept
     fewer.remove(number)
+    prove every smaller: BitSet {
+      if is_within(smaller, fewer) and holds(self, smaller) { holds(self, fewer) }
+    } by {
+      more_members_hold(self, smaller, fewer)
+    }
+
     if @is_met_by(fewer) { kept = fewer }
   }
 

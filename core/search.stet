@@ -3,7 +3,7 @@
 
 import bitset { BitSet }
 import ../quorum { Problem }
-import ./formula { Formula, holds }
+import ./formula { Formula, holds, mentions }
 
 // Says that `need` of these parts still have to be met.
 pub data Goal { need: Int, parts: [Formula] }
@@ -14,6 +14,17 @@ pub spec fn meets(group: BitSet, need: Int, parts: [Formula]) -> Bool {
 
 pub spec fn meets_all(group: BitSet, goals: [Goal]) -> Bool {
   every goal in goals { meets(group, goal.need, goal.parts) }
+}
+
+// How many times the parts that a search has yet to go through name this replica.
+pub spec fn mentions_left(parts: [Formula], later: [Goal], number: Int) -> Int {
+  mentions_in(parts, number) + later.sum(goal => mentions_in(goal.parts, number))
+}
+
+pub spec fn mentions_in(parts: [Formula], number: Int) -> Int {
+  claim result >= 0
+
+  parts.sum(part => mentions(part, number))
 }
 
 // A short rule can have more groups than any machine could visit, so a search counts its steps.

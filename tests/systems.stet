@@ -27,6 +27,8 @@ pub fn random_rule(names: [Text], edit rng: random.Rng) -> Rule {
   var parts = List<Rule>(), at = 0
   while at < names.size {
     size = min(rng.between(1, names.size / 2), names.size - at)
+
+    // allow(may-not-terminate): each part has at most half of the names.
     parts.push(random_rule(names[at..at + size], edit rng))
     at += size
   }
