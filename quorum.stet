@@ -72,7 +72,7 @@ fn Setup.check_numbers(self) fails Problem {
 }
 
 fn Setup.menu(self, side: Side, formula: Formula) -> Menu fails Problem {
-  groups = list_minimal(formula, @max_group_size, @max_steps)
+  groups = list_minimal(formula, proof_only(@replicas.size), @max_group_size, @max_steps)
   if groups.is_empty() { fail :no_groups(side) }
   (rule, share) = match side {
     :read => (@reads, @read_share)

@@ -60,6 +60,7 @@ pub fn Rule.minimal_groups(
   }
 
   roster = Roster(@names())
-  sets = list_minimal(roster.formula_of(self), max_group_size, max_steps)
+  sets =
+    list_minimal(roster.formula_of(self), proof_only(roster.names.size), max_group_size, max_steps)
   sets.map(set => roster.names_of(set))
 }

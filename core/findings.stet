@@ -13,6 +13,10 @@ pub spec fn are_distinct(groups: [BitSet]) -> Bool {
   }
 }
 
+pub spec fn has_same(groups: [BitSet], wanted: BitSet) -> Bool {
+  any group in groups { are_same(group, wanted) }
+}
+
 pub spec fn Found.is_indexed(self) -> Bool {
   are_distinct(@groups) and every key: List<Size> {
     @keys.has(key) == any group in @groups { spells(key, group) }
@@ -33,7 +37,7 @@ spec fn spells(key: [Size], group: BitSet) -> Bool {
 pub fn Found.add_once(edit self, take group: BitSet) {
   proved require @is_indexed()
   claim @is_indexed()
-  claim if any known in old @groups { are_same(known, old group) } {
+  claim if has_same(old @groups, old group) {
     identical(@groups, old @groups)
   } else {
     identical(@groups, old @groups + [old group])

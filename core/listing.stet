@@ -5,24 +5,41 @@ import ../quorum { Problem }
 import ./formula {
   Formula, count_met, holds, is_minimal_set, is_within, mentions, more_members_hold,
 }
-import ./findings { Found, are_distinct }
-import ./frugal { adds_frugal, is_unshared }
+import ./findings { Found, are_distinct, has_same }
+import ./frugal { adds_frugal }
 import ./search { Budget, Goal, meets, meets_all, mentions_in, work_left }
+import ./sizes { fewest_to_finish, fits, is_below, is_size_of, shares_only }
 
-pub fn list_minimal(formula: Formula, max_size: Size?, max_steps: Size) -> List<BitSet>
-    fails Problem {
-  claim if succeeds {
-    are_distinct(result) and every group in result { is_minimal_set(formula, group) }
-  }
+// The list has each minimal group that's within the limit, once, and nothing else.
+pub spec fn is_listing(groups: [BitSet], formula: Formula, width: Int, limit: Size?) -> Bool {
+  are_distinct(groups)
+    and (every group in groups { is_minimal_set(formula, group) and fits(group, width, limit) })
+    and every group: BitSet {
+      if is_wanted(group, formula, width, limit) { has_same(groups, group) }
+    }
+}
 
+pub spec fn is_wanted(group: BitSet, formula: Formula, width: Int, limit: Size?) -> Bool {
+  is_minimal_set(formula, group) and is_below(group, width) and fits(group, width, limit)
+}
+
+// `width` is the number of replicas.
+pub fn list_minimal(
+  formula: Formula,
+  width: ProofOnly<Size>,
+  max_size: Size?,
+  max_steps: Size,
+) -> List<BitSet> fails Problem {
+  claim if succeeds { is_listing(result, formula, width, max_size) }
   claim if fails { fails Problem.too_many_steps(_) }
 
   var named = BitSet.new(), repeated = BitSet.new()
   find_repeats(formula, edit named, edit repeated)
-  lister = Lister { formula, max_size, repeated }
+  lister = Lister { formula, width, max_size, repeated }
   var found = Found {}, budget = Budget(max_steps)
   nobody = BitSet.new()
-  lister.extend(nobody, 1, [formula], [], edit found, edit budget)
+  proof sizes.none_has_no_size(nobody, width)
+  lister.extend(nobody, 0, 1, [formula], [], edit found, edit budget)
   prove every group in found.groups { is_minimal_set(formula, group) } by {
     if not lister.has_repeats() {
       frugal.frugal_is_minimal(formula, group, nobody, [formula], [])
@@ -55,7 +72,7 @@ fn find_repeats(formula: Formula, edit named: BitSet, edit repeated: BitSet) {
 }
 
 // `repeated` has the replicas that the formula names more than once.
-type Lister { formula: Formula, max_size: Size?, repeated: BitSet }
+type Lister { formula: Formula, width: ProofOnly<Size>, max_size: Size?, repeated: BitSet }
 
 fn Lister.has_repeats(self) -> Bool {
   claim if not result {
@@ -67,13 +84,33 @@ fn Lister.has_repeats(self) -> Bool {
 
 // With repeats, groups are trimmed and looked up as they're found.
 spec fn Lister.is_tidy(self, found: Found) -> Bool {
-  found.is_indexed() and every group in found.groups { is_minimal_set(@formula, group) }
+  (every group in found.groups { fits(group, @width, @max_size) })
+    and if @has_repeats() {
+      found.is_indexed() and every group in found.groups { is_minimal_set(@formula, group) }
+    }
+}
+
+// The group belongs in the list, and it's in this branch of the search.
+spec fn Lister.can_reach(
+  self,
+  group: BitSet,
+  taken: BitSet,
+  need: Int,
+  parts: [Formula],
+  later: [Goal],
+) -> Bool {
+  is_wanted(group, @formula, @width, @max_size)
+    and is_within(taken, group)
+    and meets(group, need, parts)
+    and meets_all(group, later)
 }
 
 // Records each way to add to `taken` that meets `need` of the parts, and then the later goals.
+// `size` is how many it has taken.
 fn Lister.extend(
   self,
   taken: BitSet,
+  size: Size,
   need: Int,
   parts: [Formula],
   later: [Goal],
@@ -86,14 +123,17 @@ fn Lister.extend(
     }
   }
 
-  proved require if @has_repeats() { @is_tidy(found) } else { is_unshared(taken, parts, later) }
-
+  proved require is_size_of(size, taken, @width), shares_only(@repeated, taken, parts, later)
+  proved require @is_tidy(found)
   claim (old found.groups).is_prefix_of(found.groups)
+  claim if succeeds { @is_tidy(found) }
+  claim if succeeds and not @has_repeats() {
+    adds_frugal(old found.groups, found.groups, taken, need, parts, later)
+  }
+
   claim if succeeds {
-    if @has_repeats() {
-      @is_tidy(found)
-    } else {
-      adds_frugal(old found.groups, found.groups, taken, need, parts, later)
+    every group: BitSet {
+      if @can_reach(group, taken, need, parts, later) { has_same(found.groups, group) }
     }
   }
 
@@ -102,7 +142,7 @@ fn Lister.extend(
   decreases work_left(parts, later)
 
   budget.spend()
-  if parts.size < need or @must_outgrow_limit(taken, need, parts, later) { return }
+  if parts.size < need or @must_outgrow_limit(taken, size, need, parts, later) { return }
   if count_met(parts, taken) >= need {
     goal = later.last() else {
       proof frugal.frugal_at_end(taken, need, parts, later)
@@ -112,11 +152,25 @@ fn Lister.extend(
     proof frugal.frugal_for_next_goal(taken, need, parts, later)
 
     // allow(deep-input): it goes at most two calls deep for each node of the caller's own rule.
-    return @extend(taken, goal.need, goal.parts, later[..later.size - 1], edit found, edit budget)
+    return @extend(
+      taken,
+      size,
+      goal.need,
+      goal.parts,
+      later[..later.size - 1],
+      edit found,
+      edit budget,
+    )
   }
 
   rest = parts[1..]
   proof frugal.frugal_without_first(taken, need, parts, later, need - Int(holds(parts[0], taken)))
+
+  // Any group either meets the first part or doesn't, and the search tries both.
+  prove every group: BitSet {
+    parts.count(part => holds(part, group))
+      == Int(holds(parts[0], group)) + rest.count(part => holds(part, group))
+  }
 
   // A part that's already met costs nothing, so there's no point in passing over it.
   if parts[0].is_met_by(taken) {
@@ -126,7 +180,7 @@ fn Lister.extend(
       more_members_hold(parts[0], taken, group)
     }
 
-    return @extend(taken, need - 1, rest, later, edit found, edit budget)
+    return @extend(taken, size, need - 1, rest, later, edit found, edit budget)
   }
 
   match parts[0] {
@@ -134,17 +188,21 @@ fn Lister.extend(
       var more = copy taken
       more.add(number)
       proof frugal.frugal_with_member(taken, more, need, parts, later)
-      @extend(more, need - 1, rest, later, edit found, edit budget)
+      proof sizes.one_more(taken, more, number, @width)
+      @extend(more, size + 1, need - 1, rest, later, edit found, edit budget)
     }
     :threshold(inner_need, inner) => {
       goals = later + [Goal { need: need - 1, parts: rest }]
       proof frugal.frugal_inside_first(taken, need, parts, later, inner_need, inner, goals)
-      @extend(taken, inner_need, inner, goals, edit found, edit budget)
+      @extend(taken, size, inner_need, inner, goals, edit found, edit budget)
     }
   }
 
   spec with_first = found.groups
-  if rest.size >= need { @extend(taken, need, rest, later, edit found, edit budget) }
+  if rest.size >= need {
+    @extend(taken, size, need, rest, later, edit found, edit budget)
+  }
+
   prove if not @has_repeats() {
     adds_frugal(old found.groups, found.groups, taken, need, parts, later)
   } by {
@@ -153,45 +211,44 @@ fn Lister.extend(
 }
 
 fn Lister.record(self, group: BitSet, edit found: Found) {
-  proved require holds(@formula, group)
-  proved require if @has_repeats() { @is_tidy(found) }
-  claim (old found.groups).is_prefix_of(found.groups)
-  claim if @has_repeats() {
-    @is_tidy(found)
-  } else {
-    identical(found.groups, old found.groups + [group])
+  proved require holds(@formula, group), fits(group, @width, @max_size), @is_tidy(found)
+  claim (old found.groups).is_prefix_of(found.groups) and @is_tidy(found)
+  claim if not @has_repeats() { identical(found.groups, old found.groups + [group]) }
+  claim every wanted: BitSet {
+    if is_minimal_set(@formula, wanted) and is_within(group, wanted) {
+      has_same(found.groups, wanted)
+    }
   }
 
   // Only a repeated replica can make another member needless, or lead to one group by two routes.
   if not @has_repeats() { return found.groups.push(group) }
-  found.add_once(@formula.trim(group))
+  minimal = @formula.trim(group)
+  proof sizes.part_is_smaller(minimal, group, @width)
+  found.add_once(minimal)
 }
 
 // Looking ahead like this keeps the search out of branches whose groups are all too large.
 fn Lister.must_outgrow_limit(
   self,
   taken: BitSet,
+  size: Size,
   need: Int,
   parts: [Formula],
   later: [Goal],
 ) -> Bool {
-  limit = @max_size else return false
-  for_later = later.sum(goal => fewest_new(goal.need, goal.parts, @repeated))
-  taken.count() + fewest_new(need, parts, @repeated) + for_later > limit
-}
-
-// Returns a lower bound on the members that meeting `need` of the parts would add to a group. A
-// repeated replica doesn't count, since another part may pay for it.
-fn fewest_new(need: Int, parts: [Formula], repeated: BitSet) -> Int {
-  if need <= 0 { return 0 }
-  var counts = List<Int>()
-  for part in parts {
-    counts.push(match part {
-      :member(number) => Int(not repeated.has(number))
-      :threshold(inner_need, inner) => fewest_new(inner_need, inner, repeated)
-    })
+  proved require is_size_of(size, taken, @width), shares_only(@repeated, taken, parts, later)
+  claim if not result { fits(taken, @width, @max_size) }
+  claim if result {
+    every group: BitSet { not @can_reach(group, taken, need, parts, later) }
   }
 
-  counts.sort()
-  counts.first_items(need).sum()
+  limit = @max_size else return false
+  fewest = size + fewest_to_finish(need, parts, later, @repeated)
+  prove every group: BitSet {
+    if @can_reach(group, taken, need, parts, later) { fewest <= limit }
+  } by {
+    sizes.own_are_new(taken, parts, later, group, @repeated, @width)
+  }
+
+  fewest > limit
 }
