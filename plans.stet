@@ -2,9 +2,18 @@
 
 part of quorum
 
-pub type Plan { roster: Roster, reads: Menu, writes: Menu, read_odds: Odds, write_odds: Odds }
+pub type Plan {
+  roster: Roster,
+  max_group_size: Size?,
+  reads: Menu,
+  writes: Menu,
+  read_odds: Odds,
+  write_odds: Odds,
+}
   claim @roster.translates(@reads.rule, @reads.formula)
   claim @roster.translates(@writes.rule, @writes.formula)
+  claim is_listing(@reads.groups, @reads.formula, @roster.names.size, @max_group_size)
+  claim is_listing(@writes.groups, @writes.formula, @roster.names.size, @max_group_size)
   claim always_overlap(@reads.rule, @writes.rule)
   claim @read_odds.probabilities.size == @reads.groups.size
   claim @write_odds.probabilities.size == @writes.groups.size
@@ -12,30 +21,37 @@ pub type Plan { roster: Roster, reads: Menu, writes: Menu, read_odds: Odds, writ
 // What one side has to choose from. A replica's cost is its load if all of this side's requests
 // went to it.
 type Menu { rule: Rule, formula: Formula, groups: List<BitSet>, costs: List<F64> }
-  claim every group in @groups { holds(@formula, group) }
 
 // The members are in the order of the setup's replicas.
 pub data Group { members: List<Text>, probability: Probability }
 
 pub fn Plan.rule(self, side: Side) -> read Rule { @menu(side).rule }
 
+pub spec fn Plan.size_limit(self) -> Size? { @max_group_size }
+
 // Returns all of a side's minimal groups within the size limit. Most have a probability of zero,
 // since the best balance needs few, and are kept for when replicas are down.
 pub fn Plan.groups(self, side: Side) -> List<Group> {
   claim result.sum(group => group.probability.units) == Probability(1).units
-  claim every group in result {
-    group.probability >= 0 and satisfies(group.members, @rule(side))
-  }
+  claim every group in result { group.probability >= 0 }
+  claim lists_minimal(result.map(group => group.members), @rule(side), @size_limit())
 
   probabilities = @odds(side).probabilities
+  menu = @menu(side)
   var groups = List<Group>()
-  for at, set in @menu(side).groups {
+  for at, set in menu.groups {
     invariant groups.sum(group => group.probability.units)
       == probabilities[..at].sum(each => each.units)
+    invariant groups.size == at
+    invariant every i in 0..at { @roster.spells(menu.groups[i], groups[i].members) }
 
     groups.push(Group { members: @roster.names_of(set), probability: probabilities[at] })
   }
 
+  spec members = groups.map(group => group.members)
+  proof naming.listing_in_names(
+    @roster, menu.rule, menu.formula, @max_group_size, menu.groups, members,
+  )
   groups
 }
 
@@ -44,6 +60,7 @@ pub fn Plan.groups(self, side: Side) -> List<Group> {
 // down. It fails if a draw for either side would, and then changes nothing.
 pub fn Plan.retune(edit self, down: [Text]) fails Problem {
   claim @rule(:read) == (old self).rule(:read) and @rule(:write) == (old self).rule(:write)
+  claim @size_limit() == (old self).size_limit()
   claim if fails { identical(self, old self) }
 
   for side in Side.all { _ = @candidates(side, down) }

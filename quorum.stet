@@ -9,7 +9,8 @@ import bitset { BitSet }
 import random
 import ./core/balance { Demand, balance }
 import ./core/formula { Formula, are_apart, holds, is_within, more_members_hold }
-import ./core/listing { list_minimal }
+import ./core/listing { is_listing, list_minimal }
+import ./core/naming
 import ./core/odds { Candidate, Odds }
 import ./core/overlap { find_apart }
 import ./core/probability as exact
@@ -44,7 +45,9 @@ pub data Setup {
 // the busiest replica with the least load.
 pub fn tune(setup: Setup) -> Plan fails Problem {
   claim if succeeds {
-    result.rule(:read) == setup.reads and result.rule(:write) == setup.writes
+    result.rule(:read) == setup.reads
+      and result.rule(:write) == setup.writes
+      and result.size_limit() == setup.max_group_size
   }
 
   claim if succeeds { always_overlap(setup.reads, setup.writes) }
@@ -58,10 +61,10 @@ pub fn tune(setup: Setup) -> Plan fails Problem {
   // This looks at the rules and not at the lists, so the size limit can't hide a pair.
   if find_miss(setup.reads, setup.writes, setup.max_steps) is some(miss) { fail :groups_miss(miss) }
 
-  reads = setup.menu(:read, read_formula)
-  writes = setup.menu(:write, write_formula)
+  reads = setup.menu(:read, roster, read_formula)
+  writes = setup.menu(:write, roster, write_formula)
   (read_odds, write_odds) = best_odds(reads, writes, BitSet.new())
-  Plan { roster, reads, writes, read_odds, write_odds }
+  Plan { roster, max_group_size: setup.max_group_size, reads, writes, read_odds, write_odds }
 }
 
 fn Setup.check_numbers(self) fails Problem {
@@ -71,8 +74,8 @@ fn Setup.check_numbers(self) fails Problem {
   }
 }
 
-fn Setup.menu(self, side: Side, formula: Formula) -> Menu fails Problem {
-  groups = list_minimal(formula, proof_only(@replicas.size), @max_group_size, @max_steps)
+fn Setup.menu(self, side: Side, roster: Roster, formula: Formula) -> Menu fails Problem {
+  groups = list_minimal(formula, proof_only(roster.names.size), @max_group_size, @max_steps)
   if groups.is_empty() { fail :no_groups(side) }
   (rule, share) = match side {
     :read => (@reads, @read_share)

@@ -15,6 +15,40 @@ pub spec fn satisfies(group: [Text], rule: Rule) -> Bool {
   }
 }
 
+// The group is sufficient, and no smaller part of it is.
+pub spec fn is_minimal_for(group: [Text], rule: Rule) -> Bool {
+  satisfies(group, rule) and every smaller: List<Text> {
+    if is_part_of(smaller, group) and satisfies(smaller, rule) { is_part_of(group, smaller) }
+  }
+}
+
+// The list has each minimal group that's within the limit, once, and nothing else.
+pub spec fn lists_minimal(groups: [List<Text>], rule: Rule, limit: Size?) -> Bool {
+  (every at, group in groups {
+    is_minimal_for(group, rule)
+      and is_within_limit(group, limit)
+      and group.all_distinct(name => name)
+      and every before in 0..at { not have_same_members(groups[before], group) }
+  })
+    and every wanted: List<Text> {
+      if is_minimal_for(wanted, rule) and is_within_limit(wanted, limit) {
+        any group in groups { have_same_members(group, wanted) }
+      }
+    }
+}
+
+pub spec fn is_within_limit(group: [Text], limit: Size?) -> Bool {
+  if limit is some(most) { group.size <= most }
+}
+
+pub spec fn is_part_of(small: [Text], large: [Text]) -> Bool {
+  every name in small { large.has(name) }
+}
+
+pub spec fn have_same_members(a: [Text], b: [Text]) -> Bool {
+  is_part_of(a, b) and is_part_of(b, a)
+}
+
 // Returns a rule for each name, as in `:at_least(2, replicas(["a", "b", "c"]))`.
 pub fn replicas(names: [Text]) -> List<Rule> { names.map(name => :replica(name)) }
 
@@ -55,12 +89,12 @@ pub fn Rule.minimal_groups(
   max_group_size: Size? = none,
   max_steps: Size = default_max_steps,
 ) -> List<List<Text>> fails Problem {
-  claim if succeeds {
-    every group in result { satisfies(group, self) }
-  }
+  claim if succeeds { lists_minimal(result, self, max_group_size) }
 
   roster = Roster(@names())
-  sets =
-    list_minimal(roster.formula_of(self), proof_only(roster.names.size), max_group_size, max_steps)
-  sets.map(set => roster.names_of(set))
+  formula = roster.formula_of(self)
+  sets = list_minimal(formula, proof_only(roster.names.size), max_group_size, max_steps)
+  groups = sets.map(set => roster.names_of(set))
+  proof naming.listing_in_names(roster, self, formula, max_group_size, sets, groups)
+  groups
 }

@@ -3,6 +3,7 @@
 import bitset { BitSet }
 import ../quorum { Problem, Rule, satisfies }
 import ./formula { Formula, holds }
+import ./sizes { size_below }
 
 // A replica's number is its position in `names`.
 pub type Roster { pub readonly names: List<Text>, numbers: Map<Text, Size> }
@@ -25,6 +26,14 @@ pub fn Roster.new(names: [Text]) -> Roster fails Problem {
 // The set and the group have the same replicas of this roster.
 pub spec fn Roster.agree(self, set: BitSet, group: [Text]) -> Bool {
   every number, name in @names { set.has(number) == group.has(name) }
+}
+
+// The group names each of the set's replicas once, and nothing else.
+pub spec fn Roster.spells(self, set: BitSet, group: [Text]) -> Bool {
+  @agree(set, group)
+    and (every name in group { @names.has(name) })
+    and group.all_distinct(name => name)
+    and group.size == size_below(set, @names.size)
 }
 
 // The formula and the rule accept the same groups.
@@ -67,14 +76,17 @@ fn Roster.formulas_of(self, rules: [Rule]) -> List<Formula> fails Problem {
 
 // Returns the members' names, in the roster's order.
 pub fn Roster.names_of(self, set: BitSet) -> List<Text> {
-  claim @agree(set, result)
-  claim every name in result { @names.has(name) }
+  claim never panics
+  claim terminates
+  claim @spells(set, result)
 
   var group = List<Text>()
   for at, name in @names {
     invariant every number, known in @names {
       group.has(known) == (number < at and set.has(number))
     }
+
+    invariant group.size == size_below(set, at) <= at and group.all_distinct(each => each)
 
     if set.has(at) { group.push(name) }
   }
