@@ -5,15 +5,19 @@ part of quorum
 // Returns one of a side's groups at random, with no member that's in `down`. The members are in
 // the order of the setup's replicas. A draw only reads the plan, so tasks can share one.
 pub fn Plan.draw(self, side: Side, down: [Text], edit rng: random.Rng) -> List<Text> fails Problem {
-  claim if succeeds { @can_use(result, side, down) }
-  claim if fails Problem.over_size_limit(group) { @can_use(group, side, down) }
-  claim if fails Problem.too_many_down(_) { @has_no_quorum(side, down) }
+  claim if succeeds {
+    @can_draw(result, side, down) and is_minimal_for(result, @rule(side))
+  }
+
+  claim if fails problem { @is_true_reason(problem, side, down) }
   claim (fails Problem.unknown_replica(_)) == any name in down { not @roster.names.has(name) }
 
   groups = @menu(side).groups
   down_set = @roster.set_of(down)
   at = @odds(side).draw(groups, down_set, edit rng) else fail @outage(side, down, down_set)
-  @roster.names_of(groups[at])
+  group = @roster.names_of(groups[at])
+  proof naming.minimal_in_names(@roster, @rule(side), @menu(side).formula, groups[at], group)
+  group
 }
 
 // The group satisfies the side's rule, and none of its members is down.
@@ -21,33 +25,73 @@ pub spec fn Plan.can_use(self, group: [Text], side: Side, down: [Text]) -> Bool 
   satisfies(group, @rule(side)) and not overlap(group, down)
 }
 
-pub spec fn Plan.has_no_quorum(self, side: Side, down: [Text]) -> Bool {
-  every group: List<Text> { not @can_use(group, side, down) }
+pub spec fn Plan.can_draw(self, group: [Text], side: Side, down: [Text]) -> Bool {
+  @can_use(group, side, down) and is_within_limit(group, @size_limit())
+}
+
+// The problem really does stop a draw for this side. No other kind of problem ever does.
+pub spec fn Plan.is_true_reason(self, problem: Problem, side: Side, down: [Text]) -> Bool {
+  match problem {
+    :unknown_replica(name) => down.has(name) and not @roster.names.has(name)
+    :too_many_down(named) => named == side
+      and every group: List<Text> { not @can_use(group, side, down) }
+    :over_size_limit(offered) => @can_use(offered, side, down)
+      and is_minimal_for(offered, @rule(side))
+      and every group: List<Text> { not @can_draw(group, side, down) }
+    else => false
+  }
+}
+
+pub spec fn Plan.stops_a_side(self, problem: Problem, down: [Text]) -> Bool {
+  @is_true_reason(problem, :read, down) or @is_true_reason(problem, :write, down)
+}
+
+pub spec fn Plan.can_draw_both(self, down: [Text]) -> Bool {
+  (any group: List<Text> { @can_draw(group, :read, down) })
+    and any group: List<Text> { @can_draw(group, :write, down) }
 }
 
 // Returns what a draw chooses from, or fails with the reason why there's nothing.
 fn Plan.candidates(self, side: Side, down: [Text]) -> List<Candidate> fails Problem {
+  claim if fails problem { @is_true_reason(problem, side, down) }
+  claim if succeeds {
+    any group: List<Text> { @can_draw(group, side, down) }
+  }
+
   down_set = @roster.set_of(down)
   candidates = @odds(side).candidates(@menu(side).groups, down_set)
   if candidates.is_empty() { fail @outage(side, down, down_set) }
+  prove @can_draw(@roster.names_of(@menu(side).groups[candidates[0].group]), side, down)
   candidates
 }
 
 // Says why no listed group is up. The list stops at the size limit, so this asks the rule.
 fn Plan.outage(self, side: Side, down: [Text], down_set: BitSet) -> Problem {
   proved require @roster.agree(down_set, down)
+  proved require every group in @menu(side).groups { group.has_any(down_set) }
   claim result is :over_size_limit(_) | :too_many_down(_)
-  claim if result is :over_size_limit(group) {
-    @can_use(group, side, down)
-  } else {
-    @has_no_quorum(side, down)
+  claim @is_true_reason(result, side, down)
+
+  menu = @menu(side)
+  prove every group: List<Text> { not @can_draw(group, side, down) } by {
+    if @can_draw(group, side, down) {
+      spec set = @roster.known(group)
+      naming.known_is_no_larger(@roster, group)
+      listing.listing_covers(menu.groups, menu.formula, @roster.names.size, @max_group_size, set)
+      prove are_apart(set, down_set)
+    }
   }
 
-  formula = @menu(side).formula
   up = down_set.complement(@roster.names.size)
-  if formula.is_met_by(up) { return :over_size_limit(@roster.names_of(formula.trim(up))) }
+  if menu.formula.is_met_by(up) {
+    minimal = menu.formula.trim(up)
+    offered = @roster.names_of(minimal)
+    proof naming.minimal_in_names(@roster, menu.rule, menu.formula, minimal, offered)
+    return :over_size_limit(offered)
+  }
+
   prove every group: List<Text> { not @can_use(group, side, down) } by {
-    if not overlap(group, down) { more_members_hold(formula, @roster.known(group), up) }
+    if not overlap(group, down) { more_members_hold(menu.formula, @roster.known(group), up) }
   }
 
   :too_many_down(side)

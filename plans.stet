@@ -62,8 +62,11 @@ pub fn Plan.retune(edit self, down: [Text]) fails Problem {
   claim @rule(:read) == (old self).rule(:read) and @rule(:write) == (old self).rule(:write)
   claim @size_limit() == (old self).size_limit()
   claim if fails { identical(self, old self) }
+  claim if fails problem { (old self).stops_a_side(problem, down) }
+  claim if succeeds { (old self).can_draw_both(down) }
 
-  for side in Side.all { _ = @candidates(side, down) }
+  _ = @candidates(:read, down)
+  _ = @candidates(:write, down)
   (read_odds, write_odds) = best_odds(@reads, @writes, @roster.set_of(down))
   @read_odds = read_odds
   @write_odds = write_odds

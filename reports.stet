@@ -26,6 +26,9 @@ pub fn Report.possible_improvement(self) -> F64 { 1.0 - @lower_bound / @peak_loa
 // Returns the loads to expect from drawing with these replicas down, and fails if a draw for either
 // side would. Finding the bound takes about as long as tuning the probabilities.
 pub fn Plan.report(self, down: [Text] = []) -> Report fails Problem {
+  claim if fails problem { @stops_a_side(problem, down) }
+  claim if succeeds { @can_draw_both(down) }
+
   read_chances = @chances(:read, down)
   write_chances = @chances(:write, down)
   var loads = List<ReplicaLoad>(), peak_load = 0.0

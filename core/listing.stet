@@ -8,7 +8,7 @@ import ./formula {
 import ./findings { Found, are_distinct, has_same }
 import ./frugal { adds_frugal }
 import ./search { Budget, Goal, meets, meets_all, mentions_in, work_left }
-import ./sizes { fewest_to_finish, fits, is_below, is_size_of, shares_only }
+import ./sizes { fewest_to_finish, fits, is_below, is_size_of, shares_only, size_below }
 
 // The list has each minimal group that's within the limit, once, and nothing else.
 pub spec fn is_listing(groups: [BitSet], formula: Formula, width: Int, limit: Size?) -> Bool {
@@ -21,6 +21,31 @@ pub spec fn is_listing(groups: [BitSet], formula: Formula, width: Int, limit: Si
 
 pub spec fn is_wanted(group: BitSet, formula: Formula, width: Int, limit: Size?) -> Bool {
   is_minimal_set(formula, group) and is_below(group, width) and fits(group, width, limit)
+}
+
+// Any sufficient group within the limit has a listed one inside it.
+pub proof fn listing_covers(
+  groups: [BitSet],
+  formula: Formula,
+  width: Size,
+  limit: Size?,
+  set: BitSet,
+) {
+  require is_listing(groups, formula, width, limit)
+  require holds(formula, set), is_below(set, width), fits(set, width, limit)
+  claim any group in groups { is_within(group, set) }
+  decreases size_below(set, width)
+
+  prove every smaller: BitSet {
+    if is_within(smaller, set) and holds(formula, smaller) and not is_within(set, smaller) {
+      any group in groups { is_within(group, set) }
+    }
+  } by {
+    sizes.part_is_smaller(smaller, set, width)
+    listing_covers(groups, formula, width, limit, smaller)
+  }
+
+  if is_minimal_set(formula, set) { prove has_same(groups, set) }
 }
 
 // `width` is the number of replicas.

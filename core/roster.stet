@@ -11,6 +11,8 @@ pub type Roster { pub readonly names: List<Text>, numbers: Map<Text, Size> }
   claim every name, number in @numbers { number < @names.size and @names[number] == name }
 
 pub fn Roster.new(names: [Text]) -> Roster fails Problem {
+  claim if succeeds { result.names == names }
+
   var numbers = Map<Text, Size>()
   for at, name in names {
     invariant every number in 0..at { numbers.get(names[number]) == number }
@@ -97,7 +99,10 @@ pub fn Roster.names_of(self, set: BitSet) -> List<Text> {
 // An unknown name is refused, since a misspelled one would leave a dead replica in the draw.
 pub fn Roster.set_of(self, group: [Text]) -> BitSet fails Problem {
   claim fails == any name in group { not @names.has(name) }
-  claim if fails { fails Problem.unknown_replica(_) }
+  claim if fails problem {
+    problem is :unknown_replica(name) and group.has(name) and not @names.has(name)
+  }
+
   claim if succeeds { @agree(result, group) }
 
   var set = BitSet.new()

@@ -265,6 +265,9 @@ pub proof fn own_are_new(
 pub proof fn part_is_smaller(small: BitSet, large: BitSet, width: Size) {
   require is_within(small, large)
   claim size_below(small, width) <= size_below(large, width)
+  claim if size_below(small, width) == size_below(large, width) {
+    every number in 0..width { small.has(number) == large.has(number) }
+  }
 }
 
 pub proof fn one_more(before: BitSet, after: BitSet, added: Size, width: Size) {

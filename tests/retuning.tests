@@ -1,4 +1,4 @@
-import quorum { Side, majority, replicas, tune }
+import quorum { Rule, Side, majority, replicas, tune }
 import random
 import ./model { Cluster, even_setup, group_of, is_near, numbered }
 
@@ -39,4 +39,13 @@ test "four replicas share the load of a majority of five" {
   var plan = tune(even_setup(rule, rule))
   plan.retune(["n2"])
   expect is_near(plan.report(["n2"]).peak_load, 0.75)
+}
+
+test "a report and a retune name the side that can't be served, and say why" {
+  (one, both) = (Rule.any_of(replicas(["a", "b"])), Rule.all_of(replicas(["a", "b"])))
+  (reads, writes, stuck) = each((one, both, Side.write), (both, one, Side.read))
+  var plan = tune(even_setup(reads, writes))
+  expect plan.report(["a"]) fails :too_many_down(side) and side == stuck
+  expect plan.retune(["a"]) fails :too_many_down(side) and side == stuck
+  expect plan.retune(["A"]) fails :unknown_replica("A")
 }
