@@ -10,7 +10,7 @@ pub fn Plan.draw(self, side: Side, down: [Text], edit rng: random.Rng) -> List<T
   }
 
   claim if fails problem { @is_true_reason(problem, side, down) }
-  claim (fails Problem.unknown_replica(_)) == any name in down { not @roster.names.has(name) }
+  claim (fails Problem.unknown_replica(_)) == any name in down { not @replica_names().has(name) }
 
   groups = @menu(side).groups
   down_set = @roster.set_of(down)
@@ -32,7 +32,7 @@ pub spec fn Plan.can_draw(self, group: [Text], side: Side, down: [Text]) -> Bool
 // The problem really does stop a draw for this side. No other kind of problem ever does.
 pub spec fn Plan.is_true_reason(self, problem: Problem, side: Side, down: [Text]) -> Bool {
   match problem {
-    :unknown_replica(name) => down.has(name) and not @roster.names.has(name)
+    :unknown_replica(name) => down.has(name) and not @replica_names().has(name)
     :too_many_down(named) => named == side
       and every group: List<Text> { not @can_use(group, side, down) }
     :over_size_limit(offered) => @can_use(offered, side, down)
@@ -74,12 +74,8 @@ fn Plan.outage(self, side: Side, down: [Text], down_set: BitSet) -> Problem {
 
   menu = @menu(side)
   prove every group: List<Text> { not @can_draw(group, side, down) } by {
-    if @can_draw(group, side, down) {
-      spec set = @roster.known(group)
-      naming.known_is_no_larger(@roster, group)
-      listing.listing_covers(menu.groups, menu.formula, @roster.names.size, @max_group_size, set)
-      prove are_apart(set, down_set)
-    }
+    naming.listing_covers_names(@roster, menu.rule, menu.formula, @max_group_size, menu.groups)
+    prove if not overlap(group, down) { are_apart(@roster.known(group), down_set) }
   }
 
   up = down_set.complement(@roster.names.size)

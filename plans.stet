@@ -27,6 +27,8 @@ pub data Group { members: List<Text>, probability: Probability }
 
 pub fn Plan.rule(self, side: Side) -> read Rule { @menu(side).rule }
 
+pub spec fn Plan.replica_names(self) -> [Text] { @roster.names }
+
 pub spec fn Plan.size_limit(self) -> Size? { @max_group_size }
 
 // Returns all of a side's minimal groups within the size limit. Most have a probability of zero,
@@ -60,7 +62,7 @@ pub fn Plan.groups(self, side: Side) -> List<Group> {
 // down. It fails if a draw for either side would, and then changes nothing.
 pub fn Plan.retune(edit self, down: [Text]) fails Problem {
   claim @rule(:read) == (old self).rule(:read) and @rule(:write) == (old self).rule(:write)
-  claim @size_limit() == (old self).size_limit()
+  claim @size_limit() == (old self).size_limit() and @replica_names() == (old self).replica_names()
   claim if fails { identical(self, old self) }
   claim if fails problem { (old self).stops_a_side(problem, down) }
   claim if succeeds { (old self).can_draw_both(down) }

@@ -48,10 +48,12 @@ pub fn tune(setup: Setup) -> Plan fails Problem {
     result.rule(:read) == setup.reads
       and result.rule(:write) == setup.writes
       and result.size_limit() == setup.max_group_size
+      and result.replica_names() == setup.replicas.map(replica => replica.name)
   }
 
   claim if succeeds { always_overlap(setup.reads, setup.writes) }
   claim if fails Problem.groups_miss(miss) { miss.is_allowed_by(setup.reads, setup.writes) }
+  claim if fails Problem.no_groups(side) { setup.has_no_groups(side) }
 
   setup.check_numbers()
   roster = Roster(setup.replicas.map(replica => replica.name))
@@ -67,6 +69,13 @@ pub fn tune(setup: Setup) -> Plan fails Problem {
   Plan { roster, max_group_size: setup.max_group_size, reads, writes, read_odds, write_odds }
 }
 
+pub spec fn Setup.has_no_groups(self, side: Side) -> Bool {
+  rule = if side is :read { @reads } else { @writes }
+  every group: List<Text> {
+    not (satisfies(group, rule) and is_within_limit(group, @max_group_size))
+  }
+}
+
 fn Setup.check_numbers(self) fails Problem {
   if not (0.0 <= @read_share <= 1.0) { fail :bad_read_share }
   for replica in @replicas {
@@ -75,11 +84,17 @@ fn Setup.check_numbers(self) fails Problem {
 }
 
 fn Setup.menu(self, side: Side, roster: Roster, formula: Formula) -> Menu fails Problem {
-  groups = list_minimal(formula, proof_only(roster.names.size), @max_group_size, @max_steps)
-  if groups.is_empty() { fail :no_groups(side) }
+  proved require roster.translates(if side is :read { @reads } else { @writes }, formula)
+
   (rule, share) = match side {
     :read => (@reads, @read_share)
     :write => (@writes, 1.0 - @read_share)
+  }
+
+  groups = list_minimal(formula, proof_only(roster.names.size), @max_group_size, @max_steps)
+  if groups.is_empty() {
+    proof naming.listing_covers_names(roster, rule, formula, @max_group_size, groups)
+    fail :no_groups(side)
   }
 
   costs = @replicas.map(replica => share / F64(replica.capacity_for(side)))

@@ -54,6 +54,25 @@ pub proof fn listing_in_names(
   }
 }
 
+// Any sufficient group within the limit has a listed one inside it.
+pub proof fn listing_covers_names(
+  roster: Roster,
+  rule: Rule,
+  formula: Formula,
+  limit: Size?,
+  sets: [BitSet],
+) {
+  require roster.translates(rule, formula), is_listing(sets, formula, roster.names.size, limit)
+  claim every group: List<Text> {
+    if satisfies(group, rule) and is_within_limit(group, limit) {
+      any set in sets { is_within(set, roster.known(group)) }
+    }
+  } by {
+    known_is_no_larger(roster, group)
+    listing.listing_covers(sets, formula, roster.names.size, limit, roster.known(group))
+  }
+}
+
 proof fn same_in_names(roster: Roster, a: BitSet, a_names: [Text], b: BitSet, b_names: [Text]) {
   require roster.agree(a, a_names),
     is_part_of(a_names, roster.names),
@@ -128,7 +147,7 @@ proof fn minimal_as_set(roster: Roster, rule: Rule, formula: Formula, group: Lis
 }
 
 // The list may name a replica twice, or one that isn't on the roster.
-pub proof fn known_is_no_larger(roster: Roster, group: List<Text>) {
+proof fn known_is_no_larger(roster: Roster, group: List<Text>) {
   claim size_below(roster.known(group), roster.names.size) <= group.size
 
   spec once = roster.names_of(roster.known(group))
