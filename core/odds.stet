@@ -10,6 +10,19 @@ import ./probability { Probability, is_distribution, normalize }
 // draws don't go through the whole list.
 pub type Odds { pub readonly probabilities: List<Probability>, favored: List<Candidate> }
   claim is_distribution(@probabilities)
+  claim are_favored(@favored, @probabilities)
+
+// Draws use the candidates and callers see the probabilities, so the two have to agree.
+spec fn are_favored(candidates: [Candidate], probabilities: [Probability]) -> Bool {
+  (every each in candidates { each.group < probabilities.size })
+    and every group, probability in probabilities {
+      weight_of(candidates, group) == probability.units
+    }
+}
+
+spec fn weight_of(candidates: [Candidate], group: Int) -> Int {
+  candidates.sum(each => if each.group == group { each.weight } else { 0 })
+}
 
 // A group's position, and its chance relative to the other candidates'.
 pub data Candidate { group: Size, weight: Int } where weight > 0
@@ -21,6 +34,11 @@ pub fn Odds.new(group_count: Size, weights: [Weight]) -> Odds {
   for weight in weights { amounts[weight.group] += weight.amount }
   probabilities = normalize(amounts)
   for group, probability in probabilities {
+    invariant every each in favored { each.group < group }
+    invariant every i in 0..probabilities.size {
+      weight_of(favored, i) == if i < group { probabilities[i].units } else { 0 }
+    }
+
     if probability > 0 { favored.push(Candidate { group, weight: probability.units }) }
   }
 
@@ -30,6 +48,7 @@ pub fn Odds.new(group_count: Size, weights: [Weight]) -> Odds {
 // Returns the groups that a draw chooses from. The favored groups that are up keep their
 // proportions. If none of them is up, all the groups that are up are equally likely.
 pub fn Odds.candidates(self, groups: [BitSet], down: BitSet) -> List<Candidate> {
+  require groups.size == @probabilities.size
   claim every each in result {
     each.group < groups.size and are_apart(groups[each.group], down)
   }
@@ -38,8 +57,21 @@ pub fn Odds.candidates(self, groups: [BitSet], down: BitSet) -> List<Candidate> 
     every group in groups { group.has_any(down) }
   }
 
+  claim if any each in @favored { not groups[each.group].has_any(down) } {
+    every at, probability in @probabilities {
+      weight_of(result, at) == if groups[at].has_any(down) { 0 } else { probability.units }
+    }
+  }
+
   var live = List<Candidate>()
-  for each in @favored {
+  for done, each in @favored {
+    invariant every at in 0..groups.size {
+      weight_of(live, at)
+        == if groups[at].has_any(down) { 0 } else { weight_of(@favored[..done], at) }
+    }
+
+    invariant live.is_empty() == every i in 0..done { groups[@favored[i].group].has_any(down) }
+
     if not groups[each.group].has_any(down) { live.push(each) }
   }
 
@@ -75,10 +107,19 @@ fn pick(candidates: [Candidate], edit rng: random.Rng) -> Candidate {
   require not candidates.is_empty()
   claim candidates.has(result)
 
-  var ticket = rng.below(candidates.sum(each => each.weight))
-  for each in candidates {
-    if ticket < each.weight { return each }
-    ticket -= each.weight
+  candidates[holder(candidates, rng.below(candidates.sum(each => each.weight)))]
+}
+
+// Each candidate holds a run of as many tickets as its weight. Returns the position of this one's.
+fn holder(candidates: [Candidate], ticket: Int) -> Size {
+  require ticket >= 0
+  claim result < candidates.size
+  claim 0 <= ticket - candidates[..result].sum(each => each.weight) < candidates[result].weight
+
+  var left = ticket
+  for at, each in candidates {
+    if left < each.weight { return at }
+    left -= each.weight
   }
 
   panic("the ticket is below the sum of the weights")
