@@ -17,6 +17,10 @@ const least_gain = 1e-11
 // Each one that's left out widens the gap by about the inverse of this, and there may be thousands.
 const max_relative_cost = 1e12
 
+// The costliest replicas only join once the others are balanced. Otherwise their groups look the
+// most attractive whenever their price is zero, and each pivot gains almost nothing.
+const cost_stages = [1e3, 1e6, 1e9, max_relative_cost]
+
 // An amount below this is rounding error, since each side's amounts add up to at least a half.
 const least_amount = 1e-13
 
@@ -45,7 +49,7 @@ fn balance_within(reads: Demand, writes: Demand, max_pivots: Int) -> Balance {
 
   // In these units the best load is between 1 / replicas and 2, whatever the capacities are.
   unit = max(reads.bottleneck(), writes.bottleneck())
-  simplex = solve(reads.scaled(unit), writes.scaled(unit), max_pivots)
+  simplex = solve(reads, writes, unit, max_pivots)
 
   var read_weights = List<Weight>(), write_weights = List<Weight>()
   for (column, amount) in simplex.amounts() {
@@ -72,10 +76,12 @@ fn balance_within(reads: Demand, writes: Demand, max_pivots: Int) -> Balance {
   }
 }
 
-fn solve(reads: Demand, writes: Demand, max_pivots: Int) -> Simplex<Column> {
+fn solve(reads: Demand, writes: Demand, unit: F64, max_pivots: Int) -> Simplex<Column> {
   var simplex = Simplex<Column>.new(List.filled(reads.costs.size, 1.0) + [0.0])
-  for _ in 0..max_pivots {
-    if not improve(edit simplex, reads, writes) { break }
+  var pivots = 0
+  for max_cost in cost_stages {
+    (scaled_reads, scaled_writes) = (reads.scaled(unit, max_cost), writes.scaled(unit, max_cost))
+    while pivots < max_pivots and improve(edit simplex, scaled_reads, scaled_writes) { pivots += 1 }
   }
 
   simplex
@@ -162,14 +168,10 @@ fn Demand.loads(self, group: Size) -> List<F64> {
   List.filled_by(@costs.size, i => if @groups[group].has(i) { @costs[i] } else { 0.0 })
 }
 
-fn Demand.is_too_costly(self, replica: Size, unit: F64) -> Bool {
-  @costs[replica] / unit > max_relative_cost
-}
-
-fn Demand.scaled(self, unit: F64) -> Demand {
+fn Demand.scaled(self, unit: F64, max_cost: F64) -> Demand {
   var excluded = copy @excluded
   for replica in 0..@costs.size {
-    if @is_too_costly(replica, unit) { excluded.add(replica) }
+    if @costs[replica] / unit > max_cost { excluded.add(replica) }
   }
 
   Demand { groups: @groups, costs: @costs.map(cost => cost / unit), excluded }
@@ -177,5 +179,5 @@ fn Demand.scaled(self, unit: F64) -> Demand {
 
 // Returns a price for a replica that was left out, which keeps its groups from being the cheapest.
 fn Demand.deterrent(self, replica: Size, unit: F64) -> F64 {
-  if @is_too_costly(replica, unit) { unit / @costs[replica] } else { 0.0 }
+  if @costs[replica] / unit > max_relative_cost { unit / @costs[replica] } else { 0.0 }
 }

@@ -117,3 +117,43 @@ fn crowded_case(seed: u32) -> Case {
 test "many groups whose rows nearly tie are solved" {
   expect crowded_case(each(3185, 3555, 7766, 7909, 8264, 9755)).is_solved()
 }
+
+// The groups are the turns of one pattern around a ring, so nearly every row ties with another.
+fn ring_case(replicas: Size, seed: u32) -> Case {
+  var rng = random.new(seed)
+  pattern = List.filled_by(rng.between(2, replicas / 2), _ => rng.below(replicas))
+  groups =
+    List.filled_by(replicas, turn => BitSet.of(pattern.map(at => Size((at + turn) % replicas))))
+  step = 10.0.powi(-rng.between(3, 9))
+  Case {
+    read_groups: groups,
+    write_groups: groups,
+    read_costs: List.filled_by(replicas, _ => step.powi(rng.below(2))),
+    write_costs: List.filled(replicas, 0.0),
+  }
+}
+
+// These go in circles if a variable that overshoots is only put back to zero.
+test "rings of fast and slow replicas are solved" {
+  expect ring_case(8, each(734, 9123, 11_517, 17_238, 27_024)).is_solved()
+}
+
+test "any ring is solved" (seed: u32) { expect ring_case(each(8, 16, 45), seed).is_solved() }
+
+// A third of the replicas are nearly too slow to be used.
+fn lopsided_case(seed: u32) -> Case {
+  var rng = random.new(seed)
+  shape = Shape { replicas: 60, max_groups: 240, min_members: 1, max_members: 20 }
+  Case {
+    read_groups: random_groups(shape, edit rng),
+    write_groups: random_groups(shape, edit rng),
+    read_costs: List.filled_by(shape.replicas, _ => 1e-6.powi(rng.below(3))),
+    write_costs: List.filled_by(shape.replicas, _ => 1e-6.powi(rng.below(3))),
+  }
+}
+
+test "very slow replicas don't multiply the pivots" {
+  case = lopsided_case(each(24, 58, 76, 91))
+  found = balance_within(case.reads(), case.writes(), 10 * case.read_costs.size)
+  expect case.peak(found.reads, found.writes) <= found.lower_bound * 1.000001
+}

@@ -12,7 +12,7 @@ import ./wide { Wide }
 const least_pivot = 1e-16
 
 // Equal capacities make many rows tie, and ties let the method go in circles. So each limit is
-// raised by a different amount, up to this, and so is any variable that reaches zero and stays.
+// raised by a different amount, up to this.
 const max_nudge = 1e-18
 
 // A pivot may take a variable this far below zero. It's put back, at the cost of such an error.
@@ -57,7 +57,7 @@ pub fn Simplex.enter(edit self, id: Id?, gain: F64, entries: [F64]) -> Bool {
   inverse_row = @basis[leaving].inverse_row.map(entry => entry.over(rates[leaving]))
   for row, rate in rates {
     left = @basis[row].amount.plus_product(rate.negated(), amount)
-    @basis[row].amount = if left.high > 0.0 { left } else { nudge(edit @rng) }
+    @basis[row].amount = if left.high > 0.0 { left } else { rebound(left, edit @rng) }
     add_scaled(edit @basis[row].inverse_row, rate.negated(), inverse_row)
   }
 
@@ -93,6 +93,13 @@ fn Simplex.first_to_run_out(self, rates: [Wide]) -> Size? {
   }
 
   first
+}
+
+// Returns a new amount for a variable that has gone below zero. If that were zero, a circle of
+// pivots could overshoot by the same amount forever. This way it grows until it's too large to
+// pass.
+fn rebound(amount: Wide, edit rng: random.Rng) -> Wide {
+  nudge(edit rng).plus_product(amount, Wide(-2.0))
 }
 
 fn nudge(edit rng: random.Rng) -> Wide { Wide(max_nudge * (1.0 + rng.float()) / 2.0) }
