@@ -114,3 +114,14 @@ test "a report says how many requests fit, and fails where a draw would" {
   expect is_near(plan.report().max_requests(), 4.0 / 3.0)
   expect plan.report(["a"]) fails :too_many_down(:write)
 }
+
+test "when every favored group is down, the loads come from all the thousands that are up" {
+  names_of_15 = numbered(15)
+  rule = majority(replicas(names_of_15))
+  var plan = tune(even_setup(rule, rule))
+  plan.retune(names_of_15[8..])
+  for replica in plan.report(["n0"]).replicas {
+    chance = if replica.name == "n0" { 0.0 } else { 8.0 / 14.0 }
+    expect [replica.read_chance, replica.write_chance, replica.load].all(x => is_near(x, chance))
+  }
+}

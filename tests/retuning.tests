@@ -49,3 +49,13 @@ test "a report and a retune name the side that can't be served, and say why" {
   expect plan.retune(["a"]) fails :too_many_down(side) and side == stuck
   expect plan.retune(["A"]) fails :unknown_replica("A")
 }
+
+test "retuning avoids every replica that's down, however many there are" {
+  all = numbered(11)
+  rule = majority(replicas(all))
+  down = all[..each(0..=5)]
+  var plan = tune(even_setup(rule, rule))
+  plan.retune(down)
+  expect is_near(plan.report().peak_load, 6.0 / F64(11 - down.size))
+  expect plan.report().replicas.all(replica => (replica.load == 0.0) == down.has(replica.name))
+}
