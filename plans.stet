@@ -45,7 +45,6 @@ pub fn Plan.groups(self, side: Side) -> List<Group> {
     invariant groups.sum(group => group.probability.units)
       == probabilities[..at].sum(each => each.units)
     invariant groups.size == at
-    invariant every i in 0..at { @roster.spells(menu.groups[i], groups[i].members) }
 
     groups.push(Group { members: @roster.names_of(set), probability: probabilities[at] })
   }

@@ -44,13 +44,11 @@ pub fn Found.add_once(edit self, take group: BitSet) {
   }
 
   key = group.list()
-  prove spells(key, group)
   prove every other: List<Size> {
     if spells(other, group) { other == key }
   } by {
     same_members_sorted(other, key, (a, b) => a < b)
   }
 
-  prove every known in @groups { are_same(known, group) == spells(key, known) }
   if @keys.add(key) { @groups.push(group) }
 }

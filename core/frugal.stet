@@ -125,10 +125,7 @@ pub proof fn frugal_for_next_goal(taken: BitSet, need: Int, parts: [Formula], la
     }
   } by {
     strangers_meet_no_part(parts, taken)
-    prove is_drawn_from(group, taken, goal.parts, earlier)
     strangers_meet_no_part(parts, group)
-    prove is_drawn_from(group, taken, parts, later)
-    prove every each in later { meets_exactly(group, each.need, each.parts) }
   }
 }
 
@@ -153,16 +150,11 @@ pub proof fn frugal_without_first(
     }
   } by {
     strangers_meet_no_part(parts, taken)
-    prove is_drawn_from(group, taken, parts[1..], later)
     strangers_dont_help(parts[0], group)
-    prove is_drawn_from(group, taken, parts, later)
-    prove meets_exactly(group, need, parts)
     prove every smaller: BitSet {
       if is_within(smaller, group) and meets(smaller, need, parts) {
         meets(smaller, need_after, parts[1..])
       }
-    } by {
-      more_members_hold(parts[0], smaller, group)
     }
   }
 }
@@ -180,7 +172,6 @@ proof fn first_is_needed(group: BitSet, taken: BitSet, need: Int, parts: [Formul
   }
 
   strangers_meet_no_part(parts, taken)
-  prove parts[1..].count(part => holds(part, group)) == need - 1
   prove every smaller: BitSet {
     if is_within(smaller, group) { parts[1..].count(part => holds(part, smaller)) <= need - 1 }
   } by {
@@ -209,7 +200,6 @@ pub proof fn frugal_with_member(
     }
   } by {
     frugal_without_first(taken, need, parts, later, need)
-    prove is_drawn_from(group, more, parts[1..], later)
     prove is_drawn_from(group, taken, parts, later)
     first_is_needed(group, taken, need, parts, later)
   }
@@ -239,15 +229,7 @@ pub proof fn frugal_inside_first(
       is_frugal(group, taken, need, parts, later) and holds(parts[0], group)
     }
   } by {
-    prove is_drawn_from(group, taken, parts, later)
-    prove meets_exactly(group, goals[later.size].need, goals[later.size].parts)
-    prove every goal in later { meets_exactly(group, goal.need, goal.parts) }
     first_is_needed(group, taken, need, parts, later)
-    prove every smaller: BitSet {
-      if is_within(smaller, group) and meets(smaller, need, parts) and meets_all(smaller, later) {
-        meets(smaller, inner_need, inner) and meets_all(smaller, goals)
-      }
-    }
   }
 }
 

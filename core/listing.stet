@@ -44,8 +44,6 @@ pub proof fn listing_covers(
     sizes.part_is_smaller(smaller, set, width)
     listing_covers(groups, formula, width, limit, smaller)
   }
-
-  if is_minimal_set(formula, set) { prove has_same(groups, set) }
 }
 
 // `width` is the number of replicas.
@@ -247,9 +245,7 @@ fn Lister.record(self, group: BitSet, edit found: Found) {
 
   // Only a repeated replica can make another member needless, or lead to one group by two routes.
   if not @has_repeats() { return found.groups.push(group) }
-  minimal = @formula.trim(group)
-  proof sizes.part_is_smaller(minimal, group, @width)
-  found.add_once(minimal)
+  found.add_once(@formula.trim(group))
 }
 
 // Looking ahead like this keeps the search out of branches whose groups are all too large.

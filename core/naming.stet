@@ -46,11 +46,6 @@ pub proof fn listing_in_names(
     minimal_as_set(roster, rule, formula, wanted)
     known_is_no_larger(roster, wanted)
     prove has_same(sets, set)
-    prove every at, listed in sets {
-      if are_same(listed, set) { have_same_members(groups[at], wanted) }
-    } by {
-      same_in_names(roster, listed, groups[at], set, wanted)
-    }
   }
 }
 
@@ -81,23 +76,12 @@ proof fn same_in_names(roster: Roster, a: BitSet, a_names: [Text], b: BitSet, b_
     is_part_of(b_names, roster.names),
     is_below(b, roster.names.size)
   claim are_same(a, b) == have_same_members(a_names, b_names)
-
-  within_in_names(roster, a, a_names, b, b_names)
-  within_in_names(roster, b, b_names, a, a_names)
 }
 
 proof fn within_in_names(roster: Roster, a: BitSet, a_names: [Text], b: BitSet, b_names: [Text]) {
   require roster.agree(a, a_names), roster.agree(b, b_names)
   claim if is_within(a, b) and is_part_of(a_names, roster.names) { is_part_of(a_names, b_names) }
   claim if is_part_of(a_names, b_names) and is_below(a, roster.names.size) { is_within(a, b) }
-
-  prove every number: Int {
-    if is_part_of(a_names, b_names) and 0 <= number < roster.names.size and a.has(number) {
-      b.has(number)
-    }
-  } by {
-    prove a_names.has(roster.names[number])
-  }
 }
 
 pub proof fn minimal_in_names(
@@ -130,20 +114,14 @@ proof fn minimal_as_set(roster: Roster, rule: Rule, formula: Formula, group: Lis
   claim is_minimal_set(formula, roster.known(group)) and is_part_of(group, roster.names)
 
   spec set = roster.known(group)
-  prove holds(formula, set)
   prove every smaller: BitSet {
     if is_within(smaller, set) and holds(formula, smaller) {
       is_within(set, smaller) and is_part_of(group, roster.names)
     }
   } by {
     spec part = roster.names_of(smaller)
-    prove satisfies(part, rule)
     within_in_names(roster, smaller, part, set, group)
-    prove is_part_of(group, part)
-    within_in_names(roster, set, group, smaller, part)
   }
-
-  prove is_within(set, set)
 }
 
 // The list may name a replica twice, or one that isn't on the roster.
@@ -151,6 +129,5 @@ proof fn known_is_no_larger(roster: Roster, group: List<Text>) {
   claim size_below(roster.known(group), roster.names.size) <= group.size
 
   spec once = roster.names_of(roster.known(group))
-  prove every name in once { group.has(name) }
   pigeonhole(once, name => name, group)
 }

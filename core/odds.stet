@@ -70,8 +70,6 @@ pub fn Odds.candidates(self, groups: [BitSet], down: BitSet) -> List<Candidate> 
         == if groups[at].has_any(down) { 0 } else { weight_of(@favored[..done], at) }
     }
 
-    invariant live.is_empty() == every i in 0..done { groups[@favored[i].group].has_any(down) }
-
     if not groups[each.group].has_any(down) { live.push(each) }
   }
 

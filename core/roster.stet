@@ -88,8 +88,6 @@ pub fn Roster.names_of(self, set: BitSet) -> List<Text> {
       group.has(known) == (number < at and set.has(number))
     }
 
-    invariant group.size == size_below(set, at) <= at and group.all_distinct(each => each)
-
     if set.has(at) { group.push(name) }
   }
 

@@ -50,7 +50,6 @@ pub fn fewest_to_finish(need: Int, parts: [Formula], later: [Goal], repeated: Bi
 
   var fewest = fewest_new(need, parts, repeated)
   for at, goal in later {
-    invariant fewest >= 0
     invariant every group: BitSet {
       every width: Size {
         if is_below(group, width) and meets(group, need, parts) and meets_all(group, later) {
@@ -109,7 +108,6 @@ fn fewest_new(need: Int, parts: [Formula], repeated: BitSet) -> Int {
     least_by_shortfall(counts, need)
     permutation_sum(counts, by_part, count => max(bar - count, 0))
     met_by_shortfall(parts, by_part, group, repeated, width, bar)
-    prove need * bar <= parts.count(part => holds(part, group)) * bar
   }
 
   fewest
@@ -155,7 +153,6 @@ proof fn least_by_shortfall(counts: [Int], need: Int) {
   claim counts[..need].sum() == need * counts[need - 1] - shortfall(counts, counts[need - 1])
 
   spec bar = counts[need - 1]
-  prove shortfall(counts[need..], bar) == 0
   prove every n in 0..=need { counts[..n].sum() + shortfall(counts[..n], bar) == n * bar }
 }
 
