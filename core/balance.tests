@@ -113,7 +113,7 @@ fn crowded_case(seed: u32) -> Case {
   }
 }
 
-// These fail if a tiny pivot is taken where a large one nearly ties with it.
+// A chain of tiny pivots once spoiled each of these.
 test "many groups whose rows nearly tie are solved" {
   expect crowded_case(each(3185, 3555, 7766, 7909, 8264, 9755)).is_solved()
 }
@@ -153,7 +153,7 @@ fn lopsided_case(seed: u32) -> Case {
 }
 
 test "very slow replicas don't multiply the pivots" {
-  case = lopsided_case(each(24, 58, 76, 91))
+  case = lopsided_case(each(24, 58, 76, 91, 161, 177, 549, 953))
   found = balance_within(case.reads(), case.writes(), 10 * case.read_costs.size)
   expect case.peak(found.reads, found.writes) <= found.lower_bound * 1.000001
 }
