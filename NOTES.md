@@ -10,7 +10,7 @@
 2. A group that I draw has no member that I marked as down.
 3. A read never misses a write. Rules that allow it are refused with such a pair, whatever the size limit.
 4. Each side's probabilities add up to exactly one.
-5. I'm never told that there's no quorum while the replicas that are up satisfy the rule.
+5. I'm never told that a side has no quorum while the replicas that are up satisfy its rule, or that only groups over the size limit are up while one within it is.
 6. The list has every minimal group within the size limit, once, and nothing else.
 7. The reported loads are what the draws cause, and no choice of probabilities beats the reported bound.
 
@@ -22,5 +22,6 @@
 - `all_of([])` and `at_least(0, …)` are met by any group, and `any_of([])` by none. They're only refused if that makes a whole side miss the other, or have no groups.
 - Capacities are whole numbers from 1 up.
 - Only the peak load is minimized. So if `read_share` is 0 or 1, the side with no traffic gets valid but arbitrary probabilities.
-- `report` and `retune` need a listed group to be up on both sides, and `draw` only on its own.
+- A replica that's over 10^12 times slower than the plan needs gets no traffic from tuning, and a probability below a millionth is rounded down.
+- `report` and `retune` need a listed group to be up on both sides, and `draw` only on its own. If neither side has one, the failure is about the reads.
 - The same setup always gives the same plan.
