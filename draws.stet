@@ -47,7 +47,8 @@ pub spec fn Plan.stops_a_side(self, problem: Problem, down: [Text]) -> Bool {
 }
 
 pub spec fn Plan.can_draw_both(self, down: [Text]) -> Bool {
-  (any group: List<Text> { @can_draw(group, :read, down) })
+  is_part_of(down, @replica_names())
+    and (any group: List<Text> { @can_draw(group, :read, down) })
     and any group: List<Text> { @can_draw(group, :write, down) }
 }
 
