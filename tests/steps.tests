@@ -1,7 +1,9 @@
 // Rules with few groups, which mustn't be refused for taking too many steps.
 
 import quorum { Rule, find_miss, majority, replicas, tune }
-import ./model { even_setup, is_near, names }
+import random
+import ./model { Sketch, all_groups, even_setup, is_minimal, is_near, names }
+import ./systems { dual }
 
 // Returns a part for each vote. The first weight is a's, the second is b's, and so on.
 fn votes(weights: [Size]) -> List<Rule> {
@@ -24,4 +26,45 @@ test "the pair that misses is found among many votes" {
   reads: Rule = :any_of([majority(votes([30, 30, 30, 30, 30])), :replica("f")])
   miss = try find_miss(reads, majority(replicas(names[..5])), max_steps: 100_000)
   expect miss.read_group == ["f"] and miss.write_group.size == 3
+}
+
+// Returns a rule that means the same, but has several copies of each part, in any order.
+fn padded(rule: Rule, most_copies: Int, edit rng: random.Rng) -> Rule {
+  (need, parts) = match rule {
+    :replica(name) => return :replica(name)
+    :all_of(parts) => (parts.size, parts)
+    :any_of(parts) => (1, parts)
+    :at_least(need, parts) => (need, parts)
+  }
+
+  copies = rng.between(1, most_copies)
+  var all = List<Rule>()
+  for part in parts {
+    for _ in 0..copies { all.push(padded(part, max(most_copies / 2, 1), edit rng)) }
+  }
+
+  rng.shuffle(edit all)
+  :at_least(need * copies - rng.below(copies), all)
+}
+
+fn length(rule: Rule) -> Int {
+  match rule {
+    :replica(_) => 1
+    :all_of(parts) | :any_of(parts) | :at_least(_, parts) => 1 + parts.sum(part => length(part))
+  }
+}
+
+// A search needn't be at one place in the rule twice with the same replicas. A place is before a
+// part, or after the last of a list.
+test "however often a rule repeats itself, a search needs no more steps than trying every set" (
+  sketch: Sketch,
+  seed: u32,
+) {
+  var rng = random.new(seed)
+  plain = sketch.rule()
+  rule = padded(plain, 5, edit rng)
+  max_steps = Size((1 << rule.names().size) * (2 * length(rule) + 1))
+  expect rule.minimal_groups(none, max_steps).map(group => group.sorted()).sorted()
+    == all_groups().filter(group => is_minimal(group, plain)).sorted()
+  expect find_miss(rule, dual(plain), max_steps) is none
 }
