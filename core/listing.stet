@@ -7,7 +7,7 @@ import ./formula {
 }
 import ./findings { Found, are_distinct, has_same }
 import ./frugal { adds_frugal }
-import ./search { Budget, Goal, meets, meets_all, mentions_in, work_left }
+import ./search { Budget, Goal, Passed, meets, meets_all, meets_none, mentions_in, work_left }
 import ./sizes { fewest_to_finish, fits, is_below, is_size_of, shares_only, size_below }
 
 // The list has each minimal group that's within the limit, once, and nothing else.
@@ -62,7 +62,7 @@ pub fn list_minimal(
   var found = Found {}, budget = Budget(max_steps)
   nobody = BitSet.new()
   proof sizes.none_has_no_size(nobody, width)
-  lister.extend(nobody, 0, 1, [formula], [], edit found, edit budget)
+  lister.extend(nobody, 0, 1, [formula], [], :nothing, edit found, edit budget)
   prove every group in found.groups { is_minimal_set(formula, group) } by {
     if not lister.has_repeats() {
       frugal.frugal_is_minimal(formula, group, nobody, [formula], [])
@@ -129,7 +129,7 @@ spec fn Lister.can_reach(
 }
 
 // Records each way to add to `taken` that meets `need` of the parts, and then the later goals.
-// `size` is how many it has taken.
+// `size` is how many it has taken. It may leave out the groups that meet a `passed` part.
 fn Lister.extend(
   self,
   taken: BitSet,
@@ -137,6 +137,7 @@ fn Lister.extend(
   need: Int,
   parts: [Formula],
   later: [Goal],
+  passed: Passed,
   edit found: Found,
   edit budget: Budget,
 ) fails Problem {
@@ -156,7 +157,9 @@ fn Lister.extend(
 
   claim if succeeds {
     every group: BitSet {
-      if @can_reach(group, taken, need, parts, later) { has_same(found.groups, group) }
+      if @can_reach(group, taken, need, parts, later) and meets_none(group, passed) {
+        has_same(found.groups, group)
+      }
     }
   }
 
@@ -181,6 +184,7 @@ fn Lister.extend(
       goal.need,
       goal.parts,
       later[..later.size - 1],
+      passed,
       edit found,
       edit budget,
     )
@@ -203,7 +207,7 @@ fn Lister.extend(
       more_members_hold(parts[0], taken, group)
     }
 
-    return @extend(taken, size, need - 1, rest, later, edit found, edit budget)
+    return @extend(taken, size, need - 1, rest, later, passed, edit found, edit budget)
   }
 
   match parts[0] {
@@ -212,18 +216,22 @@ fn Lister.extend(
       more.add(number)
       proof frugal.frugal_with_member(taken, more, need, parts, later)
       proof sizes.one_more(taken, more, number, @width)
-      @extend(more, size + 1, need - 1, rest, later, edit found, edit budget)
+
+      // Only a repeated replica can be in a part that was passed over.
+      if not (@repeated.has(number) and passed.rules_out(more)) {
+        @extend(more, size + 1, need - 1, rest, later, passed, edit found, edit budget)
+      }
     }
     :threshold(inner_need, inner) => {
       goals = later + [Goal { need: need - 1, parts: rest }]
       proof frugal.frugal_inside_first(taken, need, parts, later, inner_need, inner, goals)
-      @extend(taken, size, inner_need, inner, goals, edit found, edit budget)
+      @extend(taken, size, inner_need, inner, goals, passed, edit found, edit budget)
     }
   }
 
   spec with_first = found.groups
   if rest.size >= need {
-    @extend(taken, size, need, rest, later, edit found, edit budget)
+    @extend(taken, size, need, rest, later, :part(parts[0], passed), edit found, edit budget)
   }
 
   prove if not @has_repeats() {

@@ -3,7 +3,7 @@
 import bitset { BitSet }
 import ../quorum { Problem }
 import ./formula { Formula, are_apart, count_met, holds, is_within, more_members_hold }
-import ./search { Budget, Goal, meets, meets_all, work_left }
+import ./search { Budget, Goal, Passed, meets, meets_all, meets_none, work_left }
 
 // Returns such a pair of minimal groups, or none if there's no pair within `everyone`.
 pub fn find_apart(
@@ -24,7 +24,7 @@ pub fn find_apart(
 
   var budget = Budget(max_steps)
   start = try Split.of(BitSet.new(), everyone, second)
-  end = try start.extend(1, [first], [], second, edit budget)
+  end = try start.extend(1, [first], [], :nothing, second, edit budget)
   (first.trim(end.taken), second.trim(end.free))
 }
 
@@ -66,7 +66,9 @@ fn Split.of(take taken: BitSet, take free: BitSet, rival: Formula) -> Split? {
 fn Split.taking(self, number: Size, rival: Formula) -> Split? {
   proved require @leaves_room(rival)
   claim if result is some(next) {
-    next.leaves_room(rival) and is_within(@taken, next.taken) and next.taken.has(number)
+    next.leaves_room(rival) and every other: Int {
+      next.taken.has(other) == (other == number or @taken.has(other))
+    }
   }
 
   claim every group: BitSet {
@@ -83,12 +85,13 @@ fn Split.taking(self, number: Size, rival: Formula) -> Split? {
 }
 
 // Takes more replicas, to meet `need` of the parts and then the later goals, last first. Returns
-// none if every way of doing so leaves too few for the rival.
+// none if every way of doing so meets a `passed` part, or leaves too few for the rival.
 fn Split.extend(
   self,
   need: Int,
   parts: [Formula],
   later: [Goal],
+  passed: Passed,
   rival: Formula,
   edit budget: Budget,
 ) -> Split? fails Problem {
@@ -102,7 +105,12 @@ fn Split.extend(
 
   claim if succeeds and result is none {
     every group: BitSet {
-      if meets(group, need, parts) and meets_all(group, later) { blocks(group, rival, @free) }
+      if is_within(@taken, group)
+          and meets(group, need, parts)
+          and meets_all(group, later)
+          and meets_none(group, passed) {
+        blocks(group, rival, @free)
+      }
     }
   }
 
@@ -115,7 +123,7 @@ fn Split.extend(
     goal = later.last() else return copy self
 
     // allow(deep-input): it goes at most two calls deep for each node of the caller's own rule.
-    return @extend(goal.need, goal.parts, later[..later.size - 1], rival, edit budget)
+    return @extend(goal.need, goal.parts, later[..later.size - 1], passed, rival, edit budget)
   }
 
   if parts.size < need { return none }
@@ -129,20 +137,21 @@ fn Split.extend(
 
   // A part that's already met costs nothing, so there's no point in passing over it.
   if parts[0].is_met_by(@taken) {
-    end = try @extend(need - 1, rest, later, rival, edit budget)
+    end = try @extend(need - 1, rest, later, passed, rival, edit budget)
     proof more_members_hold(parts[0], @taken, end.taken)
     return end
   }
 
   match parts[0] {
-    :member(number) => if @taking(number, rival) is some(next) {
-      if next.extend(need - 1, rest, later, rival, edit budget) is some(end) { return end }
+    :member(number) => if @taking(number, rival) is some(next)
+        and not passed.rules_out(next.taken) {
+      if next.extend(need - 1, rest, later, passed, rival, edit budget) is some(end) { return end }
     }
     :threshold(inner_need, inner) => {
       goals = later + [Goal { need: need - 1, parts: rest }]
-      if @extend(inner_need, inner, goals, rival, edit budget) is some(end) { return end }
+      if @extend(inner_need, inner, goals, passed, rival, edit budget) is some(end) { return end }
     }
   }
 
-  @extend(need, rest, later, rival, edit budget)
+  @extend(need, rest, later, :part(parts[0], passed), rival, edit budget)
 }

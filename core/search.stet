@@ -3,7 +3,7 @@
 
 import bitset { BitSet }
 import ../quorum { Problem }
-import ./formula { Formula, holds, mentions }
+import ./formula { Formula, holds, is_within, mentions, more_members_hold }
 
 // Says that `need` of these parts still have to be met.
 pub data Goal { need: Int, parts: [Formula] }
@@ -14,6 +14,36 @@ pub spec fn meets(group: BitSet, need: Int, parts: [Formula]) -> Bool {
 
 pub spec fn meets_all(group: BitSet, goals: [Goal]) -> Bool {
   every goal in goals { meets(group, goal.need, goal.parts) }
+}
+
+// The parts that a branch of a search has passed over, latest first. The groups that meet one of
+// them belong to the branch that took it. Without this, a replica that's named again would be taken
+// there instead, and each group would be reached once for every choice of its members' mentions.
+pub type Passed = nothing | part(read Formula, read Passed)
+
+pub spec fn meets_none(group: BitSet, passed: Passed) -> Bool {
+  match passed {
+    :nothing => true
+    :part(part, earlier) => not holds(part, group) and meets_none(group, earlier)
+  }
+}
+
+// Whether every group that has these members belongs to another branch.
+pub fn Passed.rules_out(self, taken: BitSet) -> Bool {
+  claim if result {
+    every group: BitSet {
+      if is_within(taken, group) { not meets_none(group, self) }
+    }
+  }
+
+  :part(part, earlier) = self else return false
+  prove every group: BitSet {
+    if is_within(taken, group) and holds(part, taken) { holds(part, group) }
+  } by {
+    more_members_hold(part, taken, group)
+  }
+
+  part.is_met_by(taken) or earlier.rules_out(taken)
 }
 
 // How many times the parts that a search has yet to go through name this replica.

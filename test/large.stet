@@ -44,6 +44,9 @@ fn main() {
   joint: Rule = :all_of([majority(numbered(0, 13)), majority(numbered(3, 16))])
   measure("two majorities of 13 that share 10", joint, joint, 7.0 / 13.0)
 
+  votes = majority(numbered(0, 15).flat_map(replica => List.filled(10, replica)))
+  measure("15 replicas with 10 votes each", votes, votes, 8.0 / 15.0)
+
   rows = List.filled_by(30, row => Rule.all_of(numbered(30 * row, 30 * row + 30)))
   columns = List.filled_by(30, column => {
     Rule.all_of(List.filled_by(30, row => Rule.replica("n{30 * row + column}")))
