@@ -48,8 +48,21 @@ pub fn Formula.is_met_by(self, group: BitSet) -> Bool {
 
   match self {
     :member(number) => group.has(number)
-    :threshold(need, parts) => count_met(parts, group) >= need
+    :threshold(need, parts) => has_enough(need, parts, group)
   }
+}
+
+// Stops at the first part that settles the answer.
+fn has_enough(need: Int, parts: [Formula], group: BitSet) -> Bool {
+  claim result == (parts.count(part => holds(part, group)) >= need)
+
+  var left = need
+  for at, part in parts {
+    if left <= 0 or left > parts.size - at { break }
+    if part.is_met_by(group) { left -= 1 }
+  }
+
+  left <= 0
 }
 
 pub fn count_met(parts: [Formula], group: BitSet) -> Size {
