@@ -1,6 +1,6 @@
 // Rules with few groups, which mustn't be refused for taking too many steps.
 
-import quorum { Rule, find_miss, majority, replicas, tune }
+import quorum { Rule, Setup, find_miss, majority, replicas, tune }
 import random
 import ./model { Sketch, all_groups, even_setup, is_minimal, is_near, names }
 import ./systems { dual }
@@ -67,4 +67,19 @@ test "however often a rule repeats itself, a search needs no more steps than try
   expect rule.minimal_groups(none, max_steps).map(group => group.sorted()).sorted()
     == all_groups().filter(group => is_minimal(group, plain)).sorted()
   expect find_miss(rule, dual(plain), max_steps) is none
+}
+
+// A node is outvoted only by both of its subtrees. The nodes are numbered as in a heap.
+fn tree(node: Int, levels: Int) -> Rule {
+  root = Rule.replica("n{node}")
+  if levels <= 1 { return root }
+  :at_least(2, [root, tree(2 * node, levels - 1), tree(2 * node + 1, levels - 1)])
+}
+
+// It has four billion groups. Those of six are the 32 paths from the root to a leaf, and the 16
+// paths that stop short of a leaf's parent and take both its leaves.
+test "a size limit makes a tree of 63 replicas small enough to tune" {
+  rule = tree(1, 6)
+  plan = tune(Setup { ..even_setup(rule, rule), max_group_size: 6 })
+  expect plan.groups(:read).size == 48 and plan.groups(:write).size == 48
 }
