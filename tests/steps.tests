@@ -1,9 +1,9 @@
 // Rules with few groups, which mustn't be refused for taking too many steps.
 
-import quorum { Rule, Setup, find_miss, majority, replicas, tune }
+import quorum { Rule, Setup, Side, find_miss, majority, replicas, tune }
 import random
-import ./model { Sketch, all_groups, even_setup, is_minimal, is_near, names }
-import ./systems { dual }
+import ./model { Cluster, Sketch, all_groups, even_setup, is_minimal, is_near, names }
+import ./systems { dual, random_rule }
 
 // Returns a part for each vote. The first weight is a's, the second is b's, and so on.
 fn votes(weights: [Size]) -> List<Rule> {
@@ -82,4 +82,26 @@ test "a size limit makes a tree of 63 replicas small enough to tune" {
   rule = tree(1, 6)
   plan = tune(Setup { ..even_setup(rule, rule), max_group_size: 6 })
   expect plan.groups(:read).size == 48 and plan.groups(:write).size == 48
+}
+
+// Each side needs two of a small rule, a leader and a crowd. The crowd's groups are all too large.
+test "a crowd over the size limit costs no steps, if both rules are laid out alike" (
+  cluster: Cluster,
+  seed: u32,
+) {
+  var rng = random.new(seed)
+  small = cluster.setup()
+  zones = List.filled_by(rng.between(15, 40), zone => {
+    random_rule(List.filled_by(rng.between(1, 8), i => "z{zone}-{i}"), edit rng)
+  })
+
+  crowd = majority(zones)
+  reads: Rule = :at_least(2, [small.reads, :replica("leader"), crowd])
+  writes: Rule = :at_least(2, [small.writes, :replica("leader"), dual(crowd)])
+  plan = tune(Setup { ..even_setup(reads, writes), max_group_size: 7, max_steps: 20_000 })
+  for (side, rule) in [(Side.read, small.reads), (Side.write, small.writes)] {
+    minimal = all_groups().filter(group => is_minimal(group, rule))
+    expect plan.groups(side).map(group => group.members).sorted()
+      == minimal.map(group => group + ["leader"]).sorted()
+  }
 }
