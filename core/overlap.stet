@@ -22,10 +22,46 @@ pub fn find_apart(
     }
   }
 
+  if overlap_by_counting(first, second) { return none }
   var budget = Budget(max_steps)
   start = try Split.of(BitSet.new(), everyone, second)
   end = try start.extend(1, [first], [], :nothing, second, edit budget)
   (first.trim(end.taken), second.trim(end.free))
+}
+
+// Whether the formulas need more parts between them than two separate groups could meet. It pairs
+// the parts by position, which settles most rules that are laid out alike, however many groups they
+// have. False only means that it can't tell.
+fn overlap_by_counting(first: Formula, second: Formula) -> Bool {
+  claim if result {
+    every a: BitSet {
+      every b: BitSet {
+        if holds(first, a) and holds(second, b) { not are_apart(a, b) }
+      }
+    }
+  }
+
+  match (first, second) {
+    (:member(one), :member(other)) => one == other
+    (:threshold(need, parts), :threshold(rival_need, rivals)) if parts.size == rivals.size => {
+      var most_met = 0
+      for at, part in parts {
+        invariant every a: BitSet {
+          every b: BitSet {
+            if are_apart(a, b) {
+              parts[..at].count(each => holds(each, a)) + rivals[..at].count(each => holds(each, b))
+                <= most_met
+            }
+          }
+        }
+
+        most_met += if overlap_by_counting(part, rivals[at]) { 1 } else { 2 }
+      }
+
+      i128(need) + rival_need > most_met
+    }
+    else => false
+  }
 }
 
 // Every group that the rival could make from the free replicas overlaps this one.

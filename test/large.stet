@@ -33,9 +33,10 @@ fn measure(title: Str, reads: Rule, writes: Rule, best_even_load: F64) {
 }
 
 fn main() {
+  // Where the writes are in reverse, the check for a miss has to search.
   for count in [15, 23] {
-    rule = majority(numbered(0, count))
-    measure("majorities of {count}", rule, rule, F64(count / 2 + 1) / F64(count))
+    (reads, writes) = (majority(numbered(0, count)), majority(numbered(0, count).reversed()))
+    measure("majorities of {count}", reads, writes, F64(count / 2 + 1) / F64(count))
   }
 
   regions = majority(List.filled_by(5, i => majority(numbered(5 * i, 5 * i + 5))))
@@ -44,8 +45,8 @@ fn main() {
   joint: Rule = :all_of([majority(numbered(0, 13)), majority(numbered(3, 16))])
   measure("two majorities of 13 that share 10", joint, joint, 7.0 / 13.0)
 
-  votes = majority(numbered(0, 15).flat_map(replica => List.filled(10, replica)))
-  measure("15 replicas with 10 votes each", votes, votes, 8.0 / 15.0)
+  votes = numbered(0, 15).flat_map(replica => List.filled(10, replica))
+  measure("15 replicas with 10 votes each", majority(votes), majority(votes.reversed()), 8.0 / 15.0)
 
   rows = List.filled_by(30, row => Rule.all_of(numbered(30 * row, 30 * row + 30)))
   columns = List.filled_by(30, column => {

@@ -20,7 +20,8 @@ test "a pair is found exactly when some split of the replicas serves both rules"
 
 test "counted groups overlap exactly when their sizes add up to more than the replicas" {
   (read_size, write_size) = (each(1..=6), each(1..=6))
-  found = find_miss(:at_least(read_size, replicas(names)), :at_least(write_size, replicas(names)))
+  writers = replicas(each(names, names.reversed()))  // In another order, it has to search.
+  found = find_miss(:at_least(read_size, replicas(names)), :at_least(write_size, writers))
   expect (found is none) == (read_size + write_size > 6)
 }
 
@@ -34,6 +35,12 @@ test "a rule that needs nobody misses everything" {
 }
 
 test "a search that runs out of steps doesn't pass the rules" {
-  rule = majority(replicas(names))
-  expect find_miss(rule, rule, max_steps: 10) fails :too_many_steps(10)
+  (forward, backward) = (majority(replicas(names)), majority(replicas(names.reversed())))
+  expect find_miss(forward, backward, max_steps: 10) fails :too_many_steps(10)
+}
+
+test "thresholds at the ends of Int are compared" {
+  (least, most) = (Rule.at_least(Int.min_value(), []), Rule.at_least(Int.max_value(), []))
+  expect find_miss(least, least) == Miss { read_group: [], write_group: [] }
+  expect find_miss(most, most) is none and find_miss(least, most) is none
 }
