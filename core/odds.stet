@@ -24,6 +24,14 @@ spec fn weight_of(candidates: [Candidate], group: Int) -> Int {
   candidates.sum(each => if each.group == group { each.weight } else { 0 })
 }
 
+proof fn only_candidates_weigh(candidates: [Candidate]) {
+  claim every group: Int { weight_of(candidates, group) >= 0 }
+  claim every each in candidates { weight_of(candidates, each.group) > 0 }
+  claim every group: Int {
+    weight_of(candidates, group) == 0 or any each in candidates { each.group == group }
+  }
+}
+
 // A group's position, and its chance relative to the other candidates'.
 pub data Candidate { group: Size, weight: Int } where weight > 0
 
@@ -83,10 +91,18 @@ pub fn Odds.candidates(self, groups: [BitSet], down: BitSet) -> List<Candidate> 
 
 // Returns the position of one of the candidates, by its weight, or none if every group is down.
 pub fn Odds.draw(self, groups: [BitSet], down: BitSet, edit rng: random.Rng) -> Size? {
+  require groups.size == @probabilities.size
   claim if result is some(at) { at < groups.size and are_apart(groups[at], down) }
   claim if result is none {
     every group in groups { group.has_any(down) }
   }
+
+  // A group that tuning left out is only drawn when all the others are down.
+  claim if result is some(at) and @probabilities[at] == 0 {
+    every other, probability in @probabilities { probability == 0 or groups[other].has_any(down) }
+  }
+
+  proof only_candidates_weigh(@favored)
 
   // Guessing gives each group that's up the same chance too, and is far quicker than listing them,
   // unless very few are up.
@@ -98,6 +114,7 @@ pub fn Odds.draw(self, groups: [BitSet], down: BitSet, edit rng: random.Rng) -> 
   }
 
   candidates = @candidates(groups, down)
+  proof only_candidates_weigh(candidates)
   if candidates.is_empty() { none } else { pick(candidates, edit rng).group }
 }
 

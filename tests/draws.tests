@@ -1,7 +1,7 @@
-import quorum { Plan, Replica, Rule, Setup, Side, majority, replicas, tune }
+import quorum { Plan, Probability, Replica, Rule, Setup, Side, majority, replicas, tune }
 import random
 import tasks
-import ./model { Cluster, all_groups, even_setup, is_minimal, names }
+import ./model { Cluster, all_groups, even_setup, is_minimal, names, numbered }
 
 test "whoever is down, a draw gives a usable group if there is one" (cluster: Cluster, seed: u8) {
   setup = cluster.setup()
@@ -53,6 +53,21 @@ test "draws follow the probabilities, and the groups that are up keep their prop
 fn tenths(counts: Map<List<Text>, Int>, name: Text) -> Int {
   group: List<Text> = [name]
   ((counts.get(group) else 0) + 500) / 1000
+}
+
+test "draws from a long list follow the probabilities too, with or without an outage" {
+  rule = majority(replicas(numbered(11)))
+  plan = tune(even_setup(rule, rule))
+  (side, down) = (each(Side.all), numbered(each(0..=2)))
+  up = plan.groups(side).filter(group => not group.members.any(name => down.has(name)))
+  var rng = random.new(1), counts = Map<List<Text>, Int>(), total: Probability = 0
+  for _ in 0..10_000 { counts.increment(plan.draw(side, down, edit rng)) }
+  for group in up { total += group.probability }
+  for group in up {
+    share = F64(counts.get(group.members) else 0) / 10_000.0
+    expect (share - F64(group.probability) / F64(total)).abs() < 0.025
+    expect group.probability > 0 or share == 0.0
+  }
 }
 
 test "a group over the size limit is offered, but not drawn" {
