@@ -24,14 +24,6 @@ spec fn weight_of(candidates: [Candidate], group: Int) -> Int {
   candidates.sum(each => if each.group == group { each.weight } else { 0 })
 }
 
-proof fn only_candidates_weigh(candidates: [Candidate]) {
-  claim every group: Int { weight_of(candidates, group) >= 0 }
-  claim every each in candidates { weight_of(candidates, each.group) > 0 }
-  claim every group: Int {
-    weight_of(candidates, group) == 0 or any each in candidates { each.group == group }
-  }
-}
-
 // A group's position, and its chance relative to the other candidates'.
 pub data Candidate { group: Size, weight: Int } where weight > 0
 
@@ -102,8 +94,6 @@ pub fn Odds.draw(self, groups: [BitSet], down: BitSet, edit rng: random.Rng) -> 
     every other, probability in @probabilities { probability == 0 or groups[other].has_any(down) }
   }
 
-  proof only_candidates_weigh(@favored)
-
   // Guessing gives each group that's up the same chance too, and is far quicker than listing them,
   // unless very few are up.
   if @favored.all(each => groups[each.group].has_any(down)) {
@@ -114,7 +104,6 @@ pub fn Odds.draw(self, groups: [BitSet], down: BitSet, edit rng: random.Rng) -> 
   }
 
   candidates = @candidates(groups, down)
-  proof only_candidates_weigh(candidates)
   if candidates.is_empty() { none } else { pick(candidates, edit rng).group }
 }
 
