@@ -4,11 +4,14 @@
 - **What does the size limit measure?** It's taken as the most members in a group, and is off by default. The length of the list is bounded by a separate option, `max_steps`.
 - **May a draw go over the size limit when nothing smaller is up?** It doesn't. It fails, and the failure holds a larger group that's up, which the caller may use.
 - **Must two write groups overlap?** The spec only refuses a read group and a write group that miss each other, so two writes may. `find_miss(writes, writes)` checks it for a protocol that needs it.
+- **Should a draw rebalance by itself in an outage?** It doesn't, so that it stays quick, and the caller has to `retune`. Until then, one failure costs majorities of 15 about 40% of the traffic that would fit. With capacities of 1,000, 1,000, 1,000, 1,000 and 10, it costs up to 90%.
+- **Should the bound cover groups over the size limit?** It doesn't, so `possible_improvement()` can be zero when raising the limit would lower the load.
+- **What if the search for a pair that misses runs out of steps?** The rules are refused with `:too_many_steps` and no pair, as when reads may go to a majority of 25 or to one other replica, and writes to that majority.
 
 ## Rules that must always hold
 1. A group that I draw satisfies its rule.
 2. A group that I draw has no member that I marked as down.
-3. A read never misses a write. Rules that allow it are refused with such a pair, whatever the size limit.
+3. A read never misses a write. Rules that allow it are refused whatever the size limit, with such a pair unless `max_steps` runs out first.
 4. Each side's probabilities add up to exactly one.
 5. I'm never told that a side has no quorum while the replicas that are up satisfy its rule, or that only groups over the size limit are up while one within it is.
 6. The list has every minimal group within the size limit, once, and nothing else.
