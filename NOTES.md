@@ -1,11 +1,6 @@
 # Notes
 
 ## Open questions about the spec
-- **What does the size limit measure?** It's taken as the most members in a group, and is off by default. The length of the list is bounded by a separate option, `max_steps`.
-- **May a draw go over the size limit when nothing smaller is up?** It doesn't. It fails, and the failure holds a larger group that's up, which the caller may use.
-- **Must two write groups overlap?** The spec only refuses a read group and a write group that miss each other, so two writes may. `find_miss(writes, writes)` checks it for a protocol that needs it.
-- **Should a draw rebalance by itself in an outage?** It doesn't, so that it stays quick, and the caller has to `retune`. Until then, one failure costs majorities of 15 about 40% of the traffic that would fit. With capacities of 1,000, 1,000, 1,000, 1,000 and 10, it costs up to 90%.
-- **Should the bound cover groups over the size limit?** It doesn't, so `possible_improvement()` can be zero when raising the limit would lower the load.
 - **What if the search for a pair that misses runs out of steps?** The rules are refused with `:too_many_steps` and no pair, as when reads may go to a majority of 25 or to one other replica, and writes to that majority.
 
 ## Rules that must always hold
@@ -18,13 +13,19 @@
 7. The reported loads are what the draws cause, and no choice of probabilities beats the reported bound.
 
 ## Other rules
+- The size limit is the most members in a group, and is off by default. The length of the list is bounded by a separate option, `max_steps`.
+- A draw never goes over the size limit. If only larger groups are up, its failure offers one of them.
+- Two write groups needn't overlap. `find_miss(writes, writes)` checks it for a protocol that needs it.
+- A draw doesn't retune by itself. In an outage, it's up to the caller to `retune`.
+- The bound covers only the listed groups, so `possible_improvement()` can be zero when raising the size limit would lower the load.
+- Nesting has no limit. README.md warns of what a very deep rule costs.
 - When some replicas are down, the groups that are up keep their tuned proportions. If all of those have a probability of zero, each listed group that's up is equally likely, whatever its members' capacities.
 - A name that isn't one of the replicas is refused, in a rule or in a list of those that are down. Names are compared exactly.
 - A replica that no rule names is allowed, and has no load.
 - A replica that's named twice in an `at_least` counts twice, which gives weighted votes.
 - `all_of([])` and `at_least(0, …)` are met by any group, and `any_of([])` by none. They're only refused if that makes a whole side miss the other, or have no groups.
 - Capacities are whole numbers from 1 up.
-- Only the peak load is minimized. So if `read_share` is 0 or 1, the side with no traffic gets valid but arbitrary probabilities.
+- Only the peak load is minimized. So if `read_share` is 0 or 1, the side with no traffic may have any valid probabilities.
 - A replica that's over 10^12 times slower than the plan needs gets no traffic from tuning, and a probability below a millionth is rounded down.
 - `report` and `retune` need a listed group to be up on both sides, and `draw` only on its own. If neither side has one, the failure is about the reads.
 - The same setup always gives the same plan.
