@@ -1,6 +1,6 @@
 // Generated rules over a few replicas, and a slow, plain model of what they mean.
 
-import quorum { Replica, Rule, Setup }
+import quorum { Miss, Replica, Rule, Setup }
 import random
 import ./systems { dual }
 
@@ -58,6 +58,13 @@ pub fn all_groups() -> List<List<Text>> { List.filled_by(1 << names.size, bits =
 pub fn is_minimal(group: [Text], rule: Rule) -> Bool {
   rule.is_met_by(group)
     and group.all(dropped => not rule.is_met_by(group.filter(name => name != dropped)))
+}
+
+// Whether the groups share no member, and each satisfies its rule with no member to spare.
+pub fn is_minimal_pair(miss: Miss, setup: Setup) -> Bool {
+  is_minimal(miss.read_group, setup.reads)
+    and is_minimal(miss.write_group, setup.writes)
+    and not miss.read_group.any(name => miss.write_group.has(name))
 }
 
 // A generated setup, whose rules always overlap.

@@ -1,9 +1,9 @@
 // Rules with few groups, which mustn't be refused for taking too many steps.
 
-import quorum { Rule, Setup, Side, find_miss, majority, replicas, tune }
+import quorum { Replica, Rule, Setup, Side, find_miss, majority, replicas, tune }
 import random
 import ./model { Cluster, Sketch, all_groups, even_setup, is_minimal, is_near, names }
-import ./systems { dual, random_rule }
+import ./systems { dual, random_rule, tree }
 
 // Returns a part for each vote. The first weight is a's, the second is b's, and so on.
 fn votes(weights: [Size]) -> List<Rule> {
@@ -69,19 +69,15 @@ test "however often a rule repeats itself, a search needs no more steps than try
   expect find_miss(rule, dual(plain), max_steps) is none
 }
 
-// A node is outvoted only by both of its subtrees. The nodes are numbered as in a heap.
-fn tree(node: Int, levels: Int) -> Rule {
-  root = Rule.replica("n{node}")
-  if levels <= 1 { return root }
-  :at_least(2, [root, tree(2 * node, levels - 1), tree(2 * node + 1, levels - 1)])
-}
-
 // It has four billion groups. Those of six are the 32 paths from the root to a leaf, and the 16
 // paths that stop short of a leaf's parent and take both its leaves.
 test "a size limit makes a tree of 63 replicas small enough to tune" {
   rule = tree(1, 6)
-  plan = tune(Setup { ..even_setup(rule, rule), max_group_size: 6 })
+  members = rule.names().map(name => Replica { name, capacity: 1000 })
+  setup = Setup { replicas: members, reads: rule, writes: rule, read_share: 0.9, max_group_size: 6 }
+  plan = tune(setup)
   expect plan.groups(:read).size == 48 and plan.groups(:write).size == 48
+  expect is_near(plan.report().max_requests(), 1000.0)
 }
 
 // Each side needs two of a small rule, a leader and a crowd. The crowd's groups are all too large.
