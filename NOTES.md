@@ -1,12 +1,14 @@
 # Notes
 
 ## Open questions about the spec
-- **What if the search for a pair that misses runs out of steps?** The rules are refused with `:too_many_steps` and no pair, as when reads may go to a majority of 25 or to one other replica, and writes to that majority.
+None.
 
 ## Rules that must always hold
 1. A group that I draw satisfies its rule.
 2. A group that I draw has no member that I marked as down.
-3. A read never misses a write. Rules that allow it are refused whatever the size limit, with such a pair unless `max_steps` runs out first.
+3. A read never misses a write. Rules that allow it never give a plan, whatever the size limit.
+   - If `minimal_groups` can list one side within my size limit and `max_steps`, and one of those groups misses a group of the other side, of any size, I'm given a pair. Only where no such group misses may I get `:too_many_steps` instead.
+   - A pair that I'm given is true: each group satisfies its rule, and they share no member. Both are minimal.
 4. Each side's probabilities add up to exactly one.
 5. I'm never told that a side has no quorum while the replicas that are up satisfy its rule, or that only groups over the size limit are up while one within it is.
 6. The list has every minimal group within the size limit, once, and nothing else.

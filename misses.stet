@@ -25,6 +25,13 @@ pub spec fn always_overlap(reads: Rule, writes: Rule) -> Bool {
   }
 }
 
+// One of the groups misses a group of the rule, of any size.
+pub spec fn any_misses(groups: [List<Text>], rule: Rule) -> Bool {
+  any group in groups {
+    any other: List<Text> { satisfies(other, rule) and not overlap(group, other) }
+  }
+}
+
 // Returns a read group and a write group that miss each other, or none if the rules allow no such
 // pair. To check that any two writes overlap, pass the write rule twice.
 pub fn find_miss(reads: Rule, writes: Rule, max_steps: Size = default_max_steps) -> Miss?

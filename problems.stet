@@ -13,6 +13,11 @@ pub type Problem =
   | too_many_down(Side)          // The replicas that are up can't meet this side's rule.
   | over_size_limit(List<Text>)  // Every group that's up is too large to be listed. This is one.
 
+pub spec fn Problem.is_pair_or_bad_input(self) -> Bool {
+  self is :groups_miss(_)
+    or self is :bad_capacity(_) | :bad_read_share | :repeated_replica(_) | :unknown_replica(_)
+}
+
 Problem is Shown {
   fn text(self) -> Text {
     match self {

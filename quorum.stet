@@ -55,6 +55,15 @@ pub fn tune(setup: Setup) -> Plan fails Problem {
   claim if fails Problem.groups_miss(miss) { miss.is_allowed_by(setup.reads, setup.writes) }
   claim if fails Problem.no_groups(side) { setup.has_no_groups(side) }
 
+  // If a group that can be listed misses the other side, only a bad number or name hides the pair.
+  claim if setup.reads.minimal_groups(setup.max_group_size, setup.max_steps) returns groups {
+    if any_misses(groups, setup.writes) { fails problem and problem.is_pair_or_bad_input() }
+  }
+
+  claim if setup.writes.minimal_groups(setup.max_group_size, setup.max_steps) returns groups {
+    if any_misses(groups, setup.reads) { fails problem and problem.is_pair_or_bad_input() }
+  }
+
   setup.check_numbers()
   roster = Roster(setup.replicas.map(replica => replica.name))
   read_formula = roster.formula_of(setup.reads)

@@ -54,6 +54,8 @@ pub fn dual(rule: Rule) -> Rule {
 pub fn tree(node: Int, levels: Int) -> Rule {
   root = Rule.replica("t{node}")
   if levels <= 1 { return root }
+
+  // allow(may-not-terminate): each subtree has one level fewer.
   :at_least(2, [root, tree(2 * node, levels - 1), tree(2 * node + 1, levels - 1)])
 }
 
