@@ -64,3 +64,96 @@ pub fn find_miss(reads: Rule, writes: Rule, max_steps: Size = default_max_steps)
 
   Miss { read_group: roster.names_of(read_set), write_group: roster.names_of(write_set) }
 }
+
+// Only the search can pass the rules, since it covers the groups over the size limit too. But it
+// may run out of steps among those, so then each side's list is tried against the other's rule.
+fn Setup.check_overlap(self) fails Problem {
+  claim if succeeds { always_overlap(@reads, @writes) }
+  claim if fails Problem.groups_miss(miss) { miss.is_allowed_by(@reads, @writes) }
+  claim never fails Problem.no_groups(_)
+  claim if @reads.minimal_groups(@max_group_size, @max_steps) returns groups {
+    if any_misses(groups, @writes) { fails problem and problem.is_pair_or_bad_input() }
+  }
+
+  claim if @writes.minimal_groups(@max_group_size, @max_steps) returns groups {
+    if any_misses(groups, @reads) { fails problem and problem.is_pair_or_bad_input() }
+  }
+
+  found = find_miss(@reads, @writes, @max_steps) catch :too_many_steps(limit) {
+    if @find_listed_miss(@reads, @writes) is some((read_group, write_group)) {
+      fail :groups_miss(Miss { read_group, write_group })
+    }
+
+    if @find_listed_miss(@writes, @reads) is some((write_group, read_group)) {
+      fail :groups_miss(Miss { read_group, write_group })
+    }
+
+    fail :too_many_steps(limit)
+  }
+
+  if found is some(miss) { fail :groups_miss(miss) }
+  prove every group: List<Text> {
+    every other: List<Text> {
+      if satisfies(group, @writes) and satisfies(other, @reads) { overlap(group, other) }
+    }
+  } by {
+    prove overlap(other, group)
+  }
+}
+
+// Returns a listed group of the rule, and a minimal group of the rival that it misses. Returns none
+// if there's no such pair, or the rule can't be listed.
+fn Setup.find_listed_miss(self, rule: Rule, rival: Rule) -> (List<Text>, List<Text>)?
+    fails Problem {
+  claim if succeeds and result is some((group, other)) {
+    satisfies(group, rule) and satisfies(other, rival) and not overlap(group, other)
+  }
+
+  claim if succeeds
+      and result is none
+      and rule.minimal_groups(@max_group_size, @max_steps) returns groups {
+    not any_misses(groups, rival)
+  }
+
+  claim if fails problem { problem is :repeated_replica(_) | :unknown_replica(_) }
+
+  (own, own_formula, sets) = rule.listing(@max_group_size, @max_steps) catch :too_many_steps(_) {
+    return none
+  }
+
+  roster = own.including(rival.names())
+  formula = roster.formula_of(rival)
+  for at, set in sets {
+    invariant every before in sets[..at] {
+      not holds(formula, before.complement(roster.names.size))
+    }
+
+    free = set.complement(roster.names.size)
+    if formula.is_met_by(free) {
+      return (own.names_of(set), roster.names_of(formula.trim(free)))
+    }
+  }
+
+  prove every group: List<Text> {
+    every other: List<Text> {
+      if satisfies(group, rule)
+          and is_within_limit(group, @max_group_size)
+          and satisfies(other, rival) {
+        overlap(group, other)
+      }
+    }
+  } by {
+    naming.listing_covers_names(own, rule, own_formula, @max_group_size, sets)
+    prove holds(formula, roster.known(other))
+    prove every set in sets {
+      if is_within(set, own.known(group)) { overlap(group, other) }
+    } by {
+      prove not holds(formula, set.complement(roster.names.size))
+      if not overlap(group, other) {
+        more_members_hold(formula, roster.known(other), set.complement(roster.names.size))
+      }
+    }
+  }
+
+  none
+}

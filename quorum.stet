@@ -68,9 +68,7 @@ pub fn tune(setup: Setup) -> Plan fails Problem {
   roster = Roster(setup.replicas.map(replica => replica.name))
   read_formula = roster.formula_of(setup.reads)
   write_formula = roster.formula_of(setup.writes)
-
-  // This looks at the rules and not at the lists, so the size limit can't hide a pair.
-  if find_miss(setup.reads, setup.writes, setup.max_steps) is some(miss) { fail :groups_miss(miss) }
+  setup.check_overlap()
 
   reads = setup.menu(:read, roster, read_formula)
   writes = setup.menu(:write, roster, write_formula)

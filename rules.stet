@@ -91,10 +91,18 @@ pub fn Rule.minimal_groups(
 ) -> List<List<Text>> fails Problem {
   claim if succeeds { lists_minimal(result, self, max_group_size) }
 
-  roster = Roster(@names())
-  formula = roster.formula_of(self)
-  sets = list_minimal(formula, proof_only(roster.names.size), max_group_size, max_steps)
+  (roster, formula, sets) = @listing(max_group_size, max_steps)
   groups = sets.map(set => roster.names_of(set))
   proof naming.listing_in_names(roster, self, formula, max_group_size, sets, groups)
   groups
+}
+
+// Returns the minimal groups as sets, which take far less memory than names, with the roster that
+// numbers their members and the formula that they meet.
+fn Rule.listing(self, max_group_size: Size?, max_steps: Size) -> (Roster, Formula, List<BitSet>)
+    fails Problem {
+  roster = Roster(@names())
+  formula = roster.formula_of(self)
+  sets = list_minimal(formula, proof_only(roster.names.size), max_group_size, max_steps)
+  (roster, formula, sets)
 }

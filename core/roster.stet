@@ -11,7 +11,7 @@ pub type Roster { pub readonly names: List<Text>, numbers: Map<Text, Size> }
   claim every name, number in @numbers { number < @names.size and @names[number] == name }
 
 pub fn Roster.new(names: [Text]) -> Roster fails Problem {
-  claim if succeeds { result.names == names }
+  claim if succeeds { result.names == names } else { fails Problem.repeated_replica(_) }
 
   var numbers = Map<Text, Size>()
   for at, name in names {
@@ -23,6 +23,13 @@ pub fn Roster.new(names: [Text]) -> Roster fails Problem {
   }
 
   Roster { names, numbers }
+}
+
+// Adds those of the names that are new. No replica's number changes, so a set means what it did.
+pub fn Roster.including(self, names: [Text]) -> Roster fails Problem {
+  claim if succeeds { @names.is_prefix_of(result.names) } else { fails Problem.repeated_replica(_) }
+
+  Roster(@names + names.filter(name => not @numbers.has(name)))
 }
 
 // The set and the group have the same replicas of this roster.
