@@ -10,8 +10,8 @@ pub spec fn overlap(a: [Text], b: [Text]) -> Bool {
 }
 
 pub spec fn Miss.is_allowed_by(self, reads: Rule, writes: Rule) -> Bool {
-  satisfies(@read_group, reads)
-    and satisfies(@write_group, writes)
+  is_minimal_for(@read_group, reads)
+    and is_minimal_for(@write_group, writes)
     and not overlap(@read_group, @write_group)
 }
 
@@ -62,7 +62,10 @@ pub fn find_miss(reads: Rule, writes: Rule, max_steps: Size = default_max_steps)
     return none
   }
 
-  Miss { read_group: roster.names_of(read_set), write_group: roster.names_of(write_set) }
+  miss = Miss { read_group: roster.names_of(read_set), write_group: roster.names_of(write_set) }
+  proof naming.minimal_in_names(roster, reads, read_formula, read_set, miss.read_group)
+  proof naming.minimal_in_names(roster, writes, write_formula, write_set, miss.write_group)
+  miss
 }
 
 // Only the search can pass the rules, since it covers the groups over the size limit too. But it
@@ -106,7 +109,7 @@ fn Setup.check_overlap(self) fails Problem {
 fn Setup.find_listed_miss(self, rule: Rule, rival: Rule) -> (List<Text>, List<Text>)?
     fails Problem {
   claim if succeeds and result is some((group, other)) {
-    satisfies(group, rule) and satisfies(other, rival) and not overlap(group, other)
+    is_minimal_for(group, rule) and is_minimal_for(other, rival) and not overlap(group, other)
   }
 
   claim if succeeds
@@ -130,7 +133,11 @@ fn Setup.find_listed_miss(self, rule: Rule, rival: Rule) -> (List<Text>, List<Te
 
     free = set.complement(roster.names.size)
     if formula.is_met_by(free) {
-      return (own.names_of(set), roster.names_of(formula.trim(free)))
+      needed = formula.trim(free)
+      (group, other) = (own.names_of(set), roster.names_of(needed))
+      proof naming.minimal_in_names(own, rule, own_formula, set, group)
+      proof naming.minimal_in_names(roster, rival, formula, needed, other)
+      return (group, other)
     }
   }
 

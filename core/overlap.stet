@@ -2,7 +2,9 @@
 
 import bitset { BitSet }
 import ../quorum { Problem }
-import ./formula { Formula, are_apart, count_met, holds, is_within, more_members_hold }
+import ./formula {
+  Formula, are_apart, count_met, holds, is_minimal_set, is_within, more_members_hold,
+}
 import ./search { Budget, Goal, Passed, meets, meets_all, meets_none, work_left }
 
 // Returns such a pair of minimal groups, or none if there's no pair within `everyone`.
@@ -13,7 +15,7 @@ pub fn find_apart(
   max_steps: Size,
 ) -> (BitSet, BitSet)? fails Problem {
   claim if succeeds and result is some((a, b)) {
-    holds(first, a) and holds(second, b) and are_apart(a, b)
+    is_minimal_set(first, a) and is_minimal_set(second, b) and are_apart(a, b)
   }
 
   claim if succeeds and result is none {
