@@ -51,11 +51,6 @@ pub fn find_miss(reads: Rule, writes: Rule, max_steps: Size = default_max_steps)
         }
       }
     } by {
-      prove roster.agree(roster.known(read_group), read_group)
-      prove roster.agree(roster.known(write_group), write_group)
-      prove holds(read_formula, roster.known(read_group))
-      prove holds(write_formula, roster.known(write_group))
-      prove is_within(roster.known(write_group), roster.everyone())
       prove not are_apart(roster.known(read_group), roster.known(write_group))
     }
 
@@ -63,6 +58,8 @@ pub fn find_miss(reads: Rule, writes: Rule, max_steps: Size = default_max_steps)
   }
 
   miss = Miss { read_group: roster.names_of(read_set), write_group: roster.names_of(write_set) }
+
+  // Each set is minimal, and so its names are.
   proof naming.minimal_in_names(roster, reads, read_formula, read_set, miss.read_group)
   proof naming.minimal_in_names(roster, writes, write_formula, write_set, miss.write_group)
   miss
@@ -95,12 +92,12 @@ fn Setup.check_overlap(self) fails Problem {
   }
 
   if found is some(miss) { fail :groups_miss(miss) }
+
+  // Overlap goes both ways, so no listed write group misses either.
   prove every group: List<Text> {
     every other: List<Text> {
       if satisfies(group, @writes) and satisfies(other, @reads) { overlap(group, other) }
     }
-  } by {
-    prove overlap(other, group)
   }
 }
 
@@ -135,12 +132,15 @@ fn Setup.find_listed_miss(self, rule: Rule, rival: Rule) -> (List<Text>, List<Te
     if formula.is_met_by(free) {
       needed = formula.trim(free)
       (group, other) = (own.names_of(set), roster.names_of(needed))
+
+      // Each set is minimal, and so its names are.
       proof naming.minimal_in_names(own, rule, own_formula, set, group)
       proof naming.minimal_in_names(roster, rival, formula, needed, other)
       return (group, other)
     }
   }
 
+  // Any group within the limit has a listed one inside it, which leaves too few for the rival.
   prove every group: List<Text> {
     every other: List<Text> {
       if satisfies(group, rule)

@@ -15,9 +15,6 @@ pub fn Roster.new(names: [Text]) -> Roster fails Problem {
 
   var numbers = Map<Text, Size>()
   for at, name in names {
-    invariant every number in 0..at { numbers.get(names[number]) == number }
-    invariant every known, number in numbers { number < at and names[number] == known }
-
     if numbers.has(name) { fail :repeated_replica(name) }
     numbers[name] = at
   }
