@@ -92,11 +92,16 @@ fn Setup.check_overlap(self) fails Problem {
   }
 
   if found is some(miss) { fail :groups_miss(miss) }
+  proof overlap_leaves_no_miss(@reads, @writes)
+}
 
-  // Overlap goes both ways, so no listed write group misses either.
-  prove every group: List<Text> {
-    every other: List<Text> {
-      if satisfies(group, @writes) and satisfies(other, @reads) { overlap(group, other) }
+// As a lemma, this saves the proof of `check_overlap` a long search.
+proof fn overlap_leaves_no_miss(reads: Rule, writes: Rule) {
+  require always_overlap(reads, writes)
+  claim every groups: List<List<Text>> {
+    every limit: Size? {
+      (if lists_minimal(groups, reads, limit) { not any_misses(groups, writes) })
+        and if lists_minimal(groups, writes, limit) { not any_misses(groups, reads) }
     }
   }
 }
