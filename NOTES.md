@@ -9,20 +9,31 @@ None.
 3. A read never misses a write. Rules that allow it never give a plan, whatever the size limit.
    - If `minimal_groups` can list one side within my size limit and `max_steps`, and one of those groups misses a group of the other side, of any size, I'm given a pair. Only where no such group misses may I get `:too_many_steps` instead.
    - A pair that I'm given is true: each group satisfies its rule, and they share no member. Both are minimal.
-4. Each side's probabilities add up to exactly one.
+4. Each side's probabilities add up to exactly one, whoever is down.
 5. I'm never told that a side has no quorum while the replicas that are up satisfy its rule, or that only groups over the size limit are up while one within it is.
 6. The list has every minimal group within the size limit, once, and nothing else.
 7. The reported loads are what the draws cause, and no choice of probabilities beats the reported bound.
+8. In a prepared outage, draws serve as many requests as retuning for it would, to within a millionth. After a retune, the prepared outage includes the replicas that I retuned for.
+9. A newly tuned plan can draw a read and a write in every outage that I named.
 
 ## Other rules
 - The size limit is the most members in a group, and is off by default. The length of the list is bounded by a separate option, `max_steps`.
 - A draw never goes over the size limit. If only larger groups are up, its failure offers one of them.
 - Two write groups needn't overlap. `find_miss(writes, writes)` checks it for a protocol that needs it.
-- A draw doesn't retune by itself. In an outage, it's up to the caller to `retune`.
+- A draw never tunes. In an outage that wasn't prepared, it's up to the caller to `retune`.
+- The order and repeats of an outage's names don't matter. Outages with the same replicas count as one, at the first's place, and an empty one is ignored.
+- A setup is refused if an outage leaves a side with no listed group. The refusal holds the first such outage, in the order of the setup's replicas, the side (reads, if both) and the reason that a draw would give.
+- Outages are only looked at once the rest of the setup has passed. An unknown name in any of them is refused before one that can't be survived.
+- An outage fits when all of its replicas are down. Draws, reports and listings start from the probabilities of the fitting outage with the most replicas, the first listed on a tie, or the main ones if none fits.
+- Listing groups with some replicas down only fails for an unknown name, and not because too many are down.
+- A retune prepares each of the setup's outages afresh, with the replicas that it's for added. Those count towards whether it fits and towards its size, once each. One that can't then be survived is set aside: it never fits, and doesn't make the retune fail.
+- The overview has each outage's own replicas, in the setup's order, even if a retune has made two outages alike. It tunes nothing.
+- The memory that an outage keeps doesn't grow with the number of listed groups.
+- Every outage of 1 to k of some names is none at all if k is 0 or less.
 - The bound covers only the listed groups, so `possible_improvement()` can be zero when raising the size limit would lower the load.
 - Nesting has no limit. README.md warns of what a very deep rule costs.
 - When some replicas are down, the groups that are up keep their tuned proportions. If all of those have a probability of zero, each listed group that's up is equally likely, whatever its members' capacities.
-- A name that isn't one of the replicas is refused, in a rule or in a list of those that are down. Names are compared exactly.
+- A name that isn't one of the replicas is refused, in a rule, an outage or a list of those that are down. Names are compared exactly.
 - A replica that no rule names is allowed, and has no load.
 - A replica that's named twice in an `at_least` counts twice, which gives weighted votes.
 - `all_of([])` and `at_least(0, …)` are met by any group, and `any_of([])` by none. They're only refused if that makes a whole side miss the other, or have no groups.
