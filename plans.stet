@@ -15,8 +15,8 @@ pub type Plan {
   claim is_listing(@reads.groups, @reads.formula, @roster.names.size, @max_group_size)
   claim is_listing(@writes.groups, @writes.formula, @roster.names.size, @max_group_size)
   claim always_overlap(@reads.rule, @writes.rule)
-  claim @read_odds.probabilities.size == @reads.groups.size
-  claim @write_odds.probabilities.size == @writes.groups.size
+  claim @read_odds.group_count == @reads.groups.size
+  claim @write_odds.group_count == @writes.groups.size
 
 // What one side has to choose from. A replica's cost is its load if all of this side's requests
 // went to it.
@@ -38,7 +38,7 @@ pub fn Plan.groups(self, side: Side) -> List<Group> {
   claim every group in result { group.probability >= 0 }
   claim lists_minimal(result.map(group => group.members), @rule(side), @size_limit())
 
-  probabilities = @odds(side).probabilities
+  probabilities = @odds(side).probabilities()
   menu = @menu(side)
   var groups = List<Group>()
   for at, set in menu.groups {

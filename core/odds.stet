@@ -6,19 +6,14 @@ import ./balance { Weight }
 import ./formula { are_apart }
 import ./probability { Probability, is_distribution, normalize }
 
-// `probabilities` has one for each group. `favored` has the few that aren't zero, so that most
-// draws don't go through the whole list.
-pub type Odds { pub readonly probabilities: List<Probability>, favored: List<Candidate> }
-  claim is_distribution(@probabilities)
-  claim are_favored(@favored, @probabilities)
+// Only the few groups whose probability isn't zero are kept, so the size doesn't grow with the
+// list, and most draws don't go through it. Each one's weight is its probability's units.
+pub type Odds { pub readonly group_count: Size, favored: List<Candidate> }
+  claim every each in @favored { each.group < @group_count }
+  claim @favored.sum(each => each.weight) == Probability(1).units
 
-// Draws use the candidates and callers see the probabilities, so the two have to agree.
-spec fn are_favored(candidates: [Candidate], probabilities: [Probability]) -> Bool {
-  (every each in candidates { each.group < probabilities.size })
-    and every group, probability in probabilities {
-      weight_of(candidates, group) == probability.units
-    }
-}
+// A group's probability, in units. Both the draws and the listed probabilities are held to this.
+pub spec fn Odds.units_of(self, group: Int) -> Int { weight_of(@favored, group) }
 
 spec fn weight_of(candidates: [Candidate], group: Int) -> Int {
   candidates.sum(each => if each.group == group { each.weight } else { 0 })
@@ -28,27 +23,31 @@ spec fn weight_of(candidates: [Candidate], group: Int) -> Int {
 pub data Candidate { group: Size, weight: Int } where weight > 0
 
 pub fn Odds.new(group_count: Size, weights: [Weight]) -> Odds {
-  claim result.probabilities.size == group_count
+  claim result.group_count == group_count
 
   var amounts = List.filled(group_count, 0.0), favored = List<Candidate>()
   for weight in weights { amounts[weight.group] += weight.amount }
-  probabilities = normalize(amounts)
-  for group, probability in probabilities {
-    invariant every each in favored { each.group < group }
-    invariant every i in 0..probabilities.size {
-      weight_of(favored, i) == if i < group { probabilities[i].units } else { 0 }
-    }
-
+  for group, probability in normalize(amounts) {
     if probability > 0 { favored.push(Candidate { group, weight: probability.units }) }
   }
 
-  Odds { probabilities, favored }
+  Odds { group_count, favored }
+}
+
+// Returns a probability for each group.
+pub fn Odds.probabilities(self) -> List<Probability> {
+  claim result.size == @group_count and is_distribution(result)
+  claim every group, probability in result { probability.units == @units_of(group) }
+
+  var probabilities = List.filled(@group_count, Probability(0))
+  for each in @favored { probabilities[each.group] += Probability.units(each.weight) }
+  probabilities
 }
 
 // Returns the groups that a draw chooses from. The favored groups that are up keep their
 // proportions. If none of them is up, all the groups that are up are equally likely.
 pub fn Odds.candidates(self, groups: [BitSet], down: BitSet) -> List<Candidate> {
-  require groups.size == @probabilities.size
+  require groups.size == @group_count
   claim every each in result {
     each.group < groups.size and are_apart(groups[each.group], down)
   }
@@ -58,8 +57,8 @@ pub fn Odds.candidates(self, groups: [BitSet], down: BitSet) -> List<Candidate> 
   }
 
   claim if any each in @favored { not groups[each.group].has_any(down) } {
-    every at, probability in @probabilities {
-      weight_of(result, at) == if groups[at].has_any(down) { 0 } else { probability.units }
+    every at, group in groups {
+      weight_of(result, at) == if group.has_any(down) { 0 } else { @units_of(at) }
     }
   }
 
@@ -83,15 +82,15 @@ pub fn Odds.candidates(self, groups: [BitSet], down: BitSet) -> List<Candidate> 
 
 // Returns the position of one of the candidates, by its weight, or none if every group is down.
 pub fn Odds.draw(self, groups: [BitSet], down: BitSet, edit rng: random.Rng) -> Size? {
-  require groups.size == @probabilities.size
+  require groups.size == @group_count
   claim if result is some(at) { at < groups.size and are_apart(groups[at], down) }
   claim if result is none {
     every group in groups { group.has_any(down) }
   }
 
   // A group that tuning left out is only drawn when all the others are down.
-  claim if result is some(at) and @probabilities[at] == 0 {
-    every other, probability in @probabilities { probability == 0 or groups[other].has_any(down) }
+  claim if result is some(at) and @units_of(at) == 0 {
+    every other, group in groups { @units_of(other) == 0 or group.has_any(down) }
   }
 
   // Guessing gives each group that's up the same chance too, and is far quicker than listing them,
