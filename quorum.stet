@@ -3,7 +3,7 @@
 
 pub module
 
-part draws, misses, plans, problems, reports, rules
+part draws, misses, outages, plans, problems, reports, rules
 
 import bitset { BitSet }
 import random

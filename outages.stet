@@ -1,0 +1,27 @@
+// The outages that a setup names, and what a plan prepares for them.
+
+part of quorum
+
+// Returns every outage of 1 to `most` of these replicas: smaller ones first, and then in the order
+// of the names. A repeated name counts once.
+pub fn outages_up_to(most: Int, names: [Text]) -> List<List<Text>> {
+  distinct = Set.of(names).keys()
+  var outages = List<List<Text>>(), choices: List<List<Int>> = [[]]
+  for _ in 0..min(most, distinct.size) {
+    choices = with_one_more(choices, distinct.size)
+    for choice in choices { outages.push(choice.map(at => distinct[at])) }
+  }
+
+  outages
+}
+
+// A choice is a rising list of positions below `count`. Returns each way to add one to the end.
+fn with_one_more(choices: [List<Int>], count: Size) -> List<List<Int>> {
+  var longer = List<List<Int>>()
+  for choice in choices {
+    first_free = if choice.last() is some(last) { last + 1 } else { 0 }
+    for next in first_free..count { longer.push(choice + [next]) }
+  }
+
+  longer
+}
