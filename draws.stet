@@ -14,7 +14,8 @@ pub fn Plan.draw(self, side: Side, down: [Text], edit rng: random.Rng) -> List<T
 
   groups = @menu(side).groups
   down_set = @roster.set_of(down)
-  at = @odds(side).draw(groups, down_set, edit rng) else fail @outage(side, down, down_set)
+  at = @odds(side).draw(groups, down_set, edit rng)
+    else fail @reason_for_no_group(side, down, down_set)
   group = @roster.names_of(groups[at])
   proof naming.minimal_in_names(@roster, @rule(side), @menu(side).formula, groups[at], group)
   group
@@ -61,13 +62,13 @@ fn Plan.candidates(self, side: Side, down: [Text]) -> List<Candidate> fails Prob
 
   down_set = @roster.set_of(down)
   candidates = @odds(side).candidates(@menu(side).groups, down_set)
-  if candidates.is_empty() { fail @outage(side, down, down_set) }
+  if candidates.is_empty() { fail @reason_for_no_group(side, down, down_set) }
   prove @can_draw(@roster.names_of(@menu(side).groups[candidates[0].group]), side, down)
   candidates
 }
 
 // Says why no listed group is up. The list stops at the size limit, so this asks the rule.
-fn Plan.outage(self, side: Side, down: [Text], down_set: BitSet) -> Problem {
+fn Plan.reason_for_no_group(self, side: Side, down: [Text], down_set: BitSet) -> Problem {
   proved require @roster.agree(down_set, down)
   proved require every group in @menu(side).groups { group.has_any(down_set) }
   claim result is :over_size_limit(_) | :too_many_down(_)

@@ -25,3 +25,33 @@ fn with_one_more(choices: [List<Int>], count: Size) -> List<List<Int>> {
 
   longer
 }
+
+// Returns each different outage that isn't empty, at the place where it first appears.
+fn distinct_outages(roster: Roster, outages: [List<Text>]) -> List<BitSet> fails Problem {
+  var sets = List<BitSet>(), seen = Set<List<Text>>()
+  for outage in outages {
+    set = roster.set_of(outage)
+    if not outage.is_empty() and seen.add(roster.names_of(set)) { sets.push(set) }
+  }
+
+  sets
+}
+
+fn Plan.check_survives(self, outages: [BitSet]) fails Problem {
+  for outage in outages {
+    if @stoppage(outage) is some(stoppage) {
+      fail :unsurvivable(@roster.names_of(outage), stoppage)
+    }
+  }
+}
+
+// Returns none if each side has a listed group that's up. If neither has, it's about the reads.
+fn Plan.stoppage(self, down: BitSet) -> Stoppage? {
+  for side in [Side.read, Side.write] {
+    if @menu(side).groups.all(group => group.has_any(down)) {
+      return Stoppage { side, reason: @reason_for_no_group(side, @roster.names_of(down), down) }
+    }
+  }
+
+  none
+}

@@ -8,10 +8,15 @@ pub type Problem =
   | bad_capacity(Text)  // This replica has a capacity below 1.
   | bad_read_share
   | groups_miss(Miss)
-  | no_groups(Side)              // This side's rule can't be met, at least within `max_group_size`.
-  | too_many_steps(Size)         // A search reached `max_steps`, which this holds.
-  | too_many_down(Side)          // The replicas that are up can't meet this side's rule.
+  | no_groups(Side)  // This side's rule can't be met, at least within `max_group_size`.
+  | too_many_steps(Size)  // A search reached `max_steps`, which this holds.
+  | too_many_down(Side)  // The replicas that are up can't meet this side's rule.
   | over_size_limit(List<Text>)  // Every group that's up is too large to be listed. This is one.
+  | unsurvivable(List<Text>, Stoppage)  // This outage of the setup would stop the service.
+
+// A side that has no listed group up, and the failure of a draw for it, which is `:too_many_down`
+// or `:over_size_limit`.
+pub data Stoppage { side: Side, reason: Problem }
 
 pub spec fn Problem.is_pair_or_bad_input(self) -> Bool {
   self is :groups_miss(_)
@@ -32,6 +37,8 @@ Problem is Shown {
         "the rules have too many groups to search within max_steps, which is {limit}"
       :too_many_down(side) => "too many replicas are down to meet the {side.name} rule"
       :over_size_limit(group) => "only groups over max_group_size are up, such as {listed(group)}"
+      :unsurvivable(outage, stoppage) =>
+        "outage {listed(outage)} would stop every {stoppage.side.name}: {stoppage.reason}"
     }
   }
 }

@@ -39,6 +39,7 @@ pub data Setup {
   read_share: F64,  // The part of all requests that are reads, from 0 to 1.
   max_group_size: Size? = none,  // Groups with more members than this aren't listed or drawn.
   max_steps: Size = default_max_steps,  // This limits each search through a rule's groups.
+  outages: List<List<Text>> = [],  // Each is a set of replicas that may go down together.
 }
 
 // Checks the rules, lists their minimal groups, and gives each group the probability that leaves
@@ -73,7 +74,9 @@ pub fn tune(setup: Setup) -> Plan fails Problem {
   reads = setup.menu(:read, roster, read_formula)
   writes = setup.menu(:write, roster, write_formula)
   (read_odds, write_odds) = best_odds(reads, writes, BitSet.new())
-  Plan { roster, max_group_size: setup.max_group_size, reads, writes, read_odds, write_odds }
+  plan = Plan { roster, max_group_size: setup.max_group_size, reads, writes, read_odds, write_odds }
+  plan.check_survives(distinct_outages(plan.roster, setup.outages))
+  plan
 }
 
 pub spec fn Setup.has_no_groups(self, side: Side) -> Bool {

@@ -1,6 +1,6 @@
 // Generated rules over a few replicas, and a slow, plain model of what they mean.
 
-import quorum { Miss, Replica, Rule, Setup }
+import quorum { Miss, Replica, Rule, Setup, replicas }
 import random
 import ./systems { dual }
 
@@ -101,3 +101,17 @@ pub fn even_setup(reads: Rule, writes: Rule) -> Setup {
 pub fn numbered(count: Size) -> List<Text> { List.filled_by(count, i => "n{i}") }
 
 pub fn is_near(a: F64, b: F64) -> Bool { (a - b).abs() <= 1e-9 * b.abs() }
+
+// Returns the setup of the outage tests, where each replica serves 1,000 and 0.9 are reads.
+pub fn outage_setup(rule: Rule, outages: [List<Text>]) -> Setup {
+  members = rule.names().map(name => Replica { name, capacity: 1000 })
+  Setup { replicas: members, reads: rule, writes: rule, read_share: 0.9, outages }
+}
+
+pub const five: List<Text> = ["a", "b", "c", "d", "e"]
+
+// A group is the hub a and one other, or else all the others.
+pub fn wheel() -> Rule {
+  rim = replicas(["b", "c", "d"])
+  :any_of([:all_of([:replica("a"), :any_of(rim)]), :all_of(rim)])
+}
