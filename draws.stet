@@ -14,7 +14,7 @@ pub fn Plan.draw(self, side: Side, down: [Text], edit rng: random.Rng) -> List<T
 
   groups = @menu(side).groups
   down_set = @roster.set_of(down)
-  at = @odds(side).draw(groups, down_set, edit rng)
+  at = @odds(side, down_set).draw(groups, down_set, edit rng)
     else fail @reason_for_no_group(side, down, down_set)
   group = @roster.names_of(groups[at])
   proof naming.minimal_in_names(@roster, @rule(side), @menu(side).formula, groups[at], group)
@@ -61,7 +61,7 @@ fn Plan.candidates(self, side: Side, down: [Text]) -> List<Candidate> fails Prob
   }
 
   down_set = @roster.set_of(down)
-  candidates = @odds(side).candidates(@menu(side).groups, down_set)
+  candidates = @odds(side, down_set).candidates(@menu(side).groups, down_set)
   if candidates.is_empty() { fail @reason_for_no_group(side, down, down_set) }
   prove @can_draw(@roster.names_of(@menu(side).groups[candidates[0].group]), side, down)
   candidates

@@ -2,6 +2,9 @@
 
 part of quorum
 
+// An outage fits when all the replicas in `down` are down. `size` is how many those are.
+type Outage { down: BitSet, size: Size, tuning: Tuning }
+
 // Returns every outage of 1 to `most` of these replicas: smaller ones first, and then in the order
 // of the names. A repeated name counts once.
 pub fn outages_up_to(most: Int, names: [Text]) -> List<List<Text>> {
@@ -54,4 +57,18 @@ fn Plan.stoppage(self, down: BitSet) -> Stoppage? {
   }
 
   none
+}
+
+fn Plan.prepare(self, down: BitSet) -> Outage {
+  Outage { down, size: down.count(), tuning: best_tuning(@reads, @writes, down) }
+}
+
+// Returns the tuning of the fitting outage with the most replicas, which is the first on a tie.
+fn best_fit(outages: [Outage], down: BitSet) -> read Tuning? {
+  var best: Size? = none, most = 0
+  for at, outage in outages {
+    if outage.size > most and down.has_all(outage.down) { (best, most) = (at, outage.size) }
+  }
+
+  outages[try best].tuning
 }

@@ -7,20 +7,27 @@ pub type Plan {
   max_group_size: Size?,
   reads: Menu,
   writes: Menu,
-  read_odds: Odds,
-  write_odds: Odds,
+  main: Tuning,  // This is for when no outage fits.
+  outages: List<Outage>,
 }
   claim @roster.translates(@reads.rule, @reads.formula)
   claim @roster.translates(@writes.rule, @writes.formula)
   claim is_listing(@reads.groups, @reads.formula, @roster.names.size, @max_group_size)
   claim is_listing(@writes.groups, @writes.formula, @roster.names.size, @max_group_size)
   claim always_overlap(@reads.rule, @writes.rule)
-  claim @read_odds.group_count == @reads.groups.size
-  claim @write_odds.group_count == @writes.groups.size
+  claim @main.is_for(@reads, @writes)
+  claim every outage in @outages { outage.tuning.is_for(@reads, @writes) }
 
 // What one side has to choose from. A replica's cost is its load if all of this side's requests
 // went to it.
 type Menu { rule: Rule, formula: Formula, groups: List<BitSet>, costs: List<F64> }
+
+// Both sides' probabilities, which are tuned together.
+type Tuning { reads: Odds, writes: Odds }
+
+spec fn Tuning.is_for(self, reads: Menu, writes: Menu) -> Bool {
+  @reads.group_count == reads.groups.size and @writes.group_count == writes.groups.size
+}
 
 // The members are in the order of the setup's replicas.
 pub data Group { members: List<Text>, probability: Probability }
@@ -38,7 +45,17 @@ pub fn Plan.groups(self, side: Side) -> List<Group> {
   claim every group in result { group.probability >= 0 }
   claim lists_minimal(result.map(group => group.members), @rule(side), @size_limit())
 
-  probabilities = @odds(side).probabilities()
+  @groups_with(side, @main.odds(side))
+}
+
+// Returns the same groups, with the probabilities that a draw starts from when these replicas are
+// down. The groups that the draw would then leave out are still there.
+pub fn Plan.groups_when_down(self, side: Side, down: [Text]) -> List<Group> fails Problem {
+  @groups_with(side, @odds(side, @roster.set_of(down)))
+}
+
+fn Plan.groups_with(self, side: Side, odds: Odds) -> List<Group> {
+  probabilities = odds.probabilities()
   menu = @menu(side)
   var groups = List<Group>()
   for at, set in menu.groups {
@@ -68,15 +85,16 @@ pub fn Plan.retune(edit self, down: [Text]) fails Problem {
 
   _ = @candidates(:read, down)
   _ = @candidates(:write, down)
-  (read_odds, write_odds) = best_odds(@reads, @writes, @roster.set_of(down))
-  @read_odds = read_odds
-  @write_odds = write_odds
+  @main = best_tuning(@reads, @writes, @roster.set_of(down))
 }
 
 // Each side needs a group that's up.
-fn best_odds(reads: Menu, writes: Menu, down: BitSet) -> (Odds, Odds) {
+fn best_tuning(reads: Menu, writes: Menu, down: BitSet) -> Tuning {
   best = balance(reads.demand(down), writes.demand(down))
-  (Odds(reads.groups.size, best.reads), Odds(writes.groups.size, best.writes))
+  Tuning {
+    reads: Odds(reads.groups.size, best.reads),
+    writes: Odds(writes.groups.size, best.writes),
+  }
 }
 
 fn Plan.menu(self, side: Side) -> read Menu {
@@ -86,10 +104,16 @@ fn Plan.menu(self, side: Side) -> read Menu {
   }
 }
 
-fn Plan.odds(self, side: Side) -> read Odds {
+// Returns the odds that draws, reports and listings start from while these replicas are down.
+fn Plan.odds(self, side: Side, down: BitSet) -> read Odds {
+  tuning = best_fit(@outages, down) else return @main.odds(side)
+  tuning.odds(side)
+}
+
+fn Tuning.odds(self, side: Side) -> read Odds {
   match side {
-    :read => @read_odds
-    :write => @write_odds
+    :read => @reads
+    :write => @writes
   }
 }
 

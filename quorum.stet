@@ -43,7 +43,7 @@ pub data Setup {
 }
 
 // Checks the rules, lists their minimal groups, and gives each group the probability that leaves
-// the busiest replica with the least load.
+// the busiest replica with the least load. Then it does the same for each outage.
 pub fn tune(setup: Setup) -> Plan fails Problem {
   claim if succeeds {
     result.rule(:read) == setup.reads
@@ -73,9 +73,11 @@ pub fn tune(setup: Setup) -> Plan fails Problem {
 
   reads = setup.menu(:read, roster, read_formula)
   writes = setup.menu(:write, roster, write_formula)
-  (read_odds, write_odds) = best_odds(reads, writes, BitSet.new())
-  plan = Plan { roster, max_group_size: setup.max_group_size, reads, writes, read_odds, write_odds }
-  plan.check_survives(distinct_outages(plan.roster, setup.outages))
+  outages = distinct_outages(roster, setup.outages)
+  main = best_tuning(reads, writes, BitSet.new())
+  var plan = Plan { roster, max_group_size: setup.max_group_size, reads, writes, main, outages: [] }
+  plan.check_survives(outages)
+  plan.outages = outages.map(down => plan.prepare(down))
   plan
 }
 

@@ -1,4 +1,6 @@
-import quorum { Plan, Probability, Replica, Rule, Setup, Side, majority, replicas, tune }
+import quorum {
+  Plan, Probability, Replica, Rule, Setup, Side, majority, outages_up_to, replicas, tune,
+}
 import random
 import tasks
 import ./model { Cluster, all_groups, even_setup, is_minimal, names, numbered }
@@ -86,7 +88,7 @@ test "a misspelled name isn't taken for a replica that's up" {
 
 test "tasks that share a plan draw what each would alone" {
   rule = majority(replicas(names))
-  plan = tune(even_setup(rule, rule))
+  plan = tune(Setup { ..even_setup(rule, rule), outages: outages_up_to(each(0, 1), names) })
   together = tasks.map(names, down => draw_many(plan, down))
   expect together == names.map(down => draw_many(plan, down))
 }

@@ -1,6 +1,8 @@
 // Generated rules over a few replicas, and a slow, plain model of what they mean.
 
-import quorum { Miss, Replica, Rule, Setup, replicas }
+import quorum {
+  Group, Miss, Plan, Replica, Rule, Setup, Side, majority, outages_up_to, replicas, tune,
+}
 import random
 import ./systems { dual }
 
@@ -114,4 +116,40 @@ pub const five: List<Text> = ["a", "b", "c", "d", "e"]
 pub fn wheel() -> Rule {
   rim = replicas(["b", "c", "d"])
   :any_of([:all_of([:replica("a"), :any_of(rim)]), :all_of(rim)])
+}
+
+pub const zones: List<List<Text>> = [["e1", "e2", "e3"], ["w1", "w2", "w3"], ["n1", "n2", "n3"]]
+
+// Each single is prepared, and then each zone.
+pub fn three_zones() -> Setup {
+  rule = majority(zones.map(zone => majority(replicas(zone))))
+  outage_setup(rule, outages_up_to(1, rule.names()) + zones)
+}
+
+// Each single is prepared.
+pub fn majority_with_singles(members: [Text]) -> Setup {
+  outage_setup(majority(replicas(members)), outages_up_to(1, members))
+}
+
+// The last of the five is a hundred times slower than the others.
+pub fn one_slow_replica() -> Setup {
+  var setup = majority_with_singles(five)
+  setup.replicas[4].capacity = 10
+  setup
+}
+
+pub fn requests(plan: Plan, down: [Text]) -> F64 { plan.report(down).max_requests().round() }
+
+// Returns both sides' groups, with the probabilities that a draw starts from.
+pub fn listing(plan: Plan, down: [Text]) -> List<List<Group>> {
+  Side.all.map(side => plan.groups_when_down(side, down))
+}
+
+pub fn main_listing(plan: Plan) -> List<List<Group>> { Side.all.map(side => plan.groups(side)) }
+
+// Returns the listing of a plan with no outages, once it's been retuned for these replicas.
+pub fn retuned_listing(setup: Setup, down: [Text]) -> List<List<Group>> {
+  var plan = tune(Setup { ..setup, outages: [] })
+  plan.retune(down)
+  main_listing(plan)
 }

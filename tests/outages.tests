@@ -1,0 +1,79 @@
+import quorum { Setup, Side, majority, replicas, tune }
+import random
+import ./model {
+  five, listing, main_listing, one_slow_replica, outage_setup, requests, retuned_listing,
+  three_zones, zones,
+}
+
+test "outages leave the main probabilities alone" {
+  plan = tune(one_slow_replica())
+  expect main_listing(plan) == main_listing(tune(Setup { ..one_slow_replica(), outages: [] }))
+  expect listing(plan, []) == main_listing(plan)
+  expect requests(plan, []) == 1337.0
+}
+
+test "a prepared outage doesn't crowd the draws onto a slow replica" {
+  plan = tune(one_slow_replica())
+  expect five.map(name => requests(plan, [name])) == [1003.0, 1003.0, 1003.0, 1003.0, 1333.0]
+
+  unprepared = tune(Setup { ..one_slow_replica(), outages: [] })
+  expect five[..4].all(name => 98.0 <= requests(unprepared, [name]) <= 226.0)
+}
+
+test "draws follow a prepared outage's probabilities" {
+  plan = tune(one_slow_replica())
+  var rng = random.new(1), reaching_e = 0.0
+  for _ in 0..10_000 {
+    if plan.draw(:read, ["a"], edit rng).has("e") { reaching_e += 0.9 }
+    if plan.draw(:write, ["a"], edit rng).has("e") { reaching_e += 0.1 }
+  }
+
+  // It's full when it gets 10 of every 1,003 requests.
+  expect 60.0 < reaching_e < 140.0
+}
+
+test "both a replica and a zone can be prepared for" {
+  plan = tune(three_zones())
+  expect requests(plan, []) == 2250.0
+  for zone in zones {
+    expect requests(plan, zone) == 1500.0
+    expect zone.all(name => requests(plan, [name]) == 2000.0)
+  }
+}
+
+test "the largest outage that fits is used, and its groups that are down are left out" {
+  plan = tune(three_zones())
+  down: List<Text> = ["e1", "e2", "e3", "w1"]
+  expect listing(plan, down) == retuned_listing(three_zones(), zones[0])
+  expect requests(plan, down) == 1000.0
+
+  var rng = random.new(1)
+  for side in Side.all {
+    for _ in 0..100 {
+      group = plan.draw(side, down, edit rng)
+      expect group.size == 4 and group[..2] == ["w2", "w3"]
+      expect group[2..].all(name => zones[2].has(name))
+    }
+  }
+}
+
+test "of two outages of the same size, the first in the setup is used" {
+  setup = three_zones()
+  expect listing(tune(setup), ["w1", "e2"]) == retuned_listing(setup, ["e2"])
+  expect listing(tune(Setup { ..setup, outages: setup.outages.reversed() }), ["w1", "e2"])
+    == retuned_listing(setup, ["w1"])
+}
+
+test "an outage only fits when all of it is down, and a repeated name doesn't make it larger" {
+  setup = outage_setup(majority(replicas(five)), [["d"], ["b", "a", "b"], [], ["c", "c"]])
+  plan = tune(setup)
+  expect listing(plan, ["a", "a"]) == main_listing(plan)
+  expect listing(plan, ["a", "b"]) == retuned_listing(setup, ["a", "b"])
+  expect listing(plan, ["c", "d"]) == retuned_listing(setup, ["d"])
+}
+
+test "a listing refuses an unknown name, but not too many that are down" {
+  plan = tune(one_slow_replica())
+  expect plan.groups_when_down(:read, ["a", "z"]) fails :unknown_replica("z")
+  expect listing(plan, five) == listing(plan, ["a"])
+}
