@@ -2,8 +2,11 @@
 
 part of quorum
 
-// An outage fits when all the replicas in `down` are down. `size` is how many those are.
-type Outage { down: BitSet, size: Size, tuning: Tuning }
+// `down` has the outage's own replicas and those that the plan is retuned for, and `size` is how
+// many those are. Unless it's set aside, it fits when all of them are down.
+type Outage { own: BitSet, down: BitSet, size: Size, preparation: Preparation }
+
+type Preparation = tuned(Tuning) | set_aside(Stoppage)
 
 // Returns every outage of 1 to `most` of these replicas: smaller ones first, and then in the order
 // of the names. A repeated name counts once.
@@ -59,16 +62,27 @@ fn Plan.stoppage(self, down: BitSet) -> Stoppage? {
   none
 }
 
-fn Plan.prepare(self, down: BitSet) -> Outage {
-  Outage { down, size: down.count(), tuning: best_tuning(@reads, @writes, down) }
+fn Plan.prepare(self, own: BitSet, retuned_for: BitSet) -> Outage {
+  var down = copy own
+  down.add_all(retuned_for)
+  preparation: Preparation = match @stoppage(down) {
+    some(stoppage) => :set_aside(stoppage)
+    none => :tuned(best_tuning(@reads, @writes, down))
+  }
+
+  Outage { own, down, size: down.count(), preparation }
 }
 
 // Returns the tuning of the fitting outage with the most replicas, which is the first on a tie.
 fn best_fit(outages: [Outage], down: BitSet) -> read Tuning? {
-  var best: Size? = none, most = 0
-  for at, outage in outages {
-    if outage.size > most and down.has_all(outage.down) { (best, most) = (at, outage.size) }
+  var best: read Tuning? = none, most = 0
+  for outage in outages {
+    :tuned(tuning) = outage.preparation else continue
+    if outage.size > most and down.has_all(outage.down) {
+      best = tuning
+      most = outage.size
+    }
   }
 
-  outages[try best].tuning
+  best
 }

@@ -16,7 +16,9 @@ pub type Plan {
   claim is_listing(@writes.groups, @writes.formula, @roster.names.size, @max_group_size)
   claim always_overlap(@reads.rule, @writes.rule)
   claim @main.is_for(@reads, @writes)
-  claim every outage in @outages { outage.tuning.is_for(@reads, @writes) }
+  claim every outage in @outages {
+    if outage.preparation is :tuned(tuning) { tuning.is_for(@reads, @writes) }
+  }
 
 // What one side has to choose from. A replica's cost is its load if all of this side's requests
 // went to it.
@@ -74,8 +76,9 @@ fn Plan.groups_with(self, side: Side, odds: Odds) -> List<Group> {
 }
 
 // Tunes the probabilities for the groups that avoid these replicas, which suits an outage that
-// lasts. No group is forgotten, so `retune([])` undoes it, and a draw still has to be told who's
-// down. It fails if a draw for either side would, and then changes nothing.
+// lasts, and prepares each of the setup's outages on top of it. No group or outage is forgotten, so
+// `retune([])` undoes it, and a draw still has to be told who's down. It fails if a draw for either
+// side would, and then changes nothing.
 pub fn Plan.retune(edit self, down: [Text]) fails Problem {
   claim @rule(:read) == (old self).rule(:read) and @rule(:write) == (old self).rule(:write)
   claim @size_limit() == (old self).size_limit() and @replica_names() == (old self).replica_names()
@@ -85,7 +88,9 @@ pub fn Plan.retune(edit self, down: [Text]) fails Problem {
 
   _ = @candidates(:read, down)
   _ = @candidates(:write, down)
-  @main = best_tuning(@reads, @writes, @roster.set_of(down))
+  down_set = @roster.set_of(down)
+  @main = best_tuning(@reads, @writes, down_set)
+  @outages = @outages.map(outage => @prepare(outage.own, down_set))
 }
 
 // Each side needs a group that's up.

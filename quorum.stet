@@ -77,7 +77,7 @@ pub fn tune(setup: Setup) -> Plan fails Problem {
   main = best_tuning(reads, writes, BitSet.new())
   var plan = Plan { roster, max_group_size: setup.max_group_size, reads, writes, main, outages: [] }
   plan.check_survives(outages)
-  plan.outages = outages.map(down => plan.prepare(down))
+  plan.outages = outages.map(own => plan.prepare(own, BitSet.new()))
   plan
 }
 
