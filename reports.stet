@@ -29,25 +29,61 @@ pub fn Plan.report(self, down: [Text] = []) -> Report fails Problem {
   claim if fails problem { @stops_a_side(problem, down) }
   claim if succeeds { @can_draw_both(down) }
 
-  read_chances = @chances(:read, down)
-  write_chances = @chances(:write, down)
-  var loads = List<ReplicaLoad>(), peak_load = 0.0
+  read_chances = @chances(:read, @candidates(:read, down))
+  write_chances = @chances(:write, @candidates(:write, down))
+  loads = @loads(read_chances, write_chances)
+  down_set = @roster.set_of(down)
+  best = balance(@reads.demand(down_set), @writes.demand(down_set))
+  Report { peak_load: peak_of(loads), replicas: loads, lower_bound: best.lower_bound }
+}
+
+// An outage's own replicas are in the order of the setup's replicas.
+pub data OutageEntry { replicas: List<Text>, outlook: Outlook }
+
+// The most requests that the service can take in an outage, or why the outage is set aside. Both
+// suppose that the replicas which the plan is retuned for are down too.
+pub type Outlook = max_requests(F64) | set_aside(Stoppage)
+
+// Returns an entry for each of the setup's outages, in the setup's order. It tunes nothing.
+pub fn Plan.overview(self) -> List<OutageEntry> {
+  @outages.map(outage => OutageEntry {
+    replicas: @roster.names_of(outage.own),
+    outlook: @outlook(outage),
+  })
+}
+
+fn Plan.outlook(self, outage: Outage) -> Outlook {
+  match outage.preparation {
+    :set_aside(stoppage) => :set_aside(stoppage)
+    :tuned(tuning) => {
+      read_chances = @chances(:read, tuning.reads.candidates(@reads.groups, outage.down))
+      write_chances = @chances(:write, tuning.writes.candidates(@writes.groups, outage.down))
+      :max_requests(1.0 / peak_of(@loads(read_chances, write_chances)))
+    }
+  }
+}
+
+fn Plan.loads(self, read_chances: [F64], write_chances: [F64]) -> List<ReplicaLoad> {
+  var loads = List<ReplicaLoad>()
   for number, name in @roster.names {
     (read_chance, write_chance) = (read_chances[number], write_chances[number])
     load = read_chance * @reads.costs[number] + write_chance * @writes.costs[number]
     loads.push(ReplicaLoad { name, read_chance, write_chance, load })
-    peak_load = max(peak_load, load)
   }
 
-  down_set = @roster.set_of(down)
-  best = balance(@reads.demand(down_set), @writes.demand(down_set))
-  Report { replicas: loads, peak_load, lower_bound: best.lower_bound }
+  loads
 }
 
-// Returns each replica's chance of being in a draw.
-fn Plan.chances(self, side: Side, down: [Text]) -> List<F64> fails Problem {
+fn peak_of(loads: [ReplicaLoad]) -> F64 {
+  var peak = 0.0
+  for replica in loads { peak = max(peak, replica.load) }
+  peak
+}
+
+// Returns each replica's chance of being in a draw from these candidates.
+fn Plan.chances(self, side: Side, candidates: [Candidate]) -> List<F64> {
   var weights = List.filled(@roster.names.size, 0), total = 0
-  for candidate in @candidates(side, down) {
+  for candidate in candidates {
     total += candidate.weight
     for member in @menu(side).groups[candidate.group].iter() { weights[member] += candidate.weight }
   }
