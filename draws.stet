@@ -10,6 +10,7 @@ pub fn Plan.draw(self, side: Side, down: [Text], edit rng: random.Rng) -> List<T
   }
 
   claim if fails problem { @is_true_reason(problem, side, down) }
+  claim balance never called
   claim (fails Problem.unknown_replica(_)) == any name in down { not @replica_names().has(name) }
 
   groups = @menu(side).groups

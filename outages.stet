@@ -5,8 +5,25 @@ part of quorum
 // `down` has the outage's own replicas and those that the plan is retuned for, and `size` is how
 // many those are. Unless it's set aside, it fits when all of them are down.
 type Outage { own: BitSet, down: BitSet, size: Size, preparation: Preparation }
+  claim @size == @down.count()
 
 type Preparation = tuned(Tuning) | set_aside(Stoppage)
+
+// Each outage has these replicas added to its own, and is only set aside if that stops a side.
+pub spec fn Plan.is_prepared_for(self, retuned_for: [Text]) -> Bool {
+  every outage in @outages {
+    (every number, name in @roster.names {
+      outage.down.has(number) == (outage.own.has(number) or retuned_for.has(name))
+    }) and @is_true_preparation(outage.preparation, @roster.names_of(outage.down))
+  }
+}
+
+spec fn Plan.is_true_preparation(self, preparation: Preparation, down: [Text]) -> Bool {
+  match preparation {
+    :tuned(_) => @can_draw_both(down)
+    :set_aside(stoppage) => stoppage.is_true(@reads.rule, @writes.rule, @max_group_size, down)
+  }
+}
 
 // Returns every outage of 1 to `most` of these replicas: smaller ones first, and then in the order
 // of the names. A repeated name counts once.
@@ -34,8 +51,31 @@ fn with_one_more(choices: [List<Int>], count: Size) -> List<List<Int>> {
 
 // Returns each different outage that isn't empty, at the place where it first appears.
 fn distinct_outages(roster: Roster, outages: [List<Text>]) -> List<BitSet> fails Problem {
+  claim if fails { fails Problem.unknown_replica(_) }
+  claim if succeeds {
+    every outage in outages {
+      is_part_of(outage, roster.names)
+        and (outage.is_empty() or any set in result { roster.agree(set, outage) })
+    }
+  }
+
+  claim if succeeds {
+    every set in result {
+      any outage in outages { roster.agree(set, outage) }
+    }
+  }
+
   var sets = List<BitSet>(), seen = Set<List<Text>>()
-  for outage in outages {
+  for at, outage in outages {
+    invariant every names in seen {
+      any set in sets { roster.agree(set, names) }
+    }
+
+    invariant every done in outages[..at] {
+      is_part_of(done, roster.names)
+        and (done.is_empty() or any set in sets { roster.agree(set, done) })
+    }
+
     set = roster.set_of(outage)
     if not outage.is_empty() and seen.add(roster.names_of(set)) { sets.push(set) }
   }
@@ -44,25 +84,83 @@ fn distinct_outages(roster: Roster, outages: [List<Text>]) -> List<BitSet> fails
 }
 
 fn Plan.check_survives(self, outages: [BitSet]) fails Problem {
-  for outage in outages {
+  claim if succeeds {
+    every set in outages {
+      every names: List<Text> {
+        if @roster.agree(set, names) and is_part_of(names, @roster.names) { @can_draw_both(names) }
+      }
+    }
+  }
+
+  claim if fails problem {
+    problem is :unsurvivable(names, stoppage)
+      and stoppage.is_true(@reads.rule, @writes.rule, @max_group_size, names)
+      and any set in outages { @roster.spells(set, names) }
+  }
+
+  for at, outage in outages {
+    invariant every set in outages[..at] { @can_draw_both(@roster.names_of(set)) }
+
     if @stoppage(outage) is some(stoppage) {
       fail :unsurvivable(@roster.names_of(outage), stoppage)
     }
+  }
+
+  prove every set in outages {
+    every names: List<Text> {
+      if @roster.agree(set, names) and is_part_of(names, @roster.names) { @can_draw_both(names) }
+    }
+  } by {
+    fewer_down_can_draw(self, names, @roster.names_of(set))
+  }
+}
+
+proof fn fewer_down_can_draw(plan: Plan, fewer: [Text], down: [Text]) {
+  require is_part_of(fewer, down), plan.can_draw_both(down)
+  claim plan.can_draw_both(fewer)
+
+  prove every group: List<Text> {
+    (if plan.can_draw(group, :read, down) { plan.can_draw(group, :read, fewer) })
+      and if plan.can_draw(group, :write, down) { plan.can_draw(group, :write, fewer) }
   }
 }
 
 // Returns none if each side has a listed group that's up. If neither has, it's about the reads.
 fn Plan.stoppage(self, down: BitSet) -> Stoppage? {
-  for side in [Side.read, Side.write] {
-    if @menu(side).groups.all(group => group.has_any(down)) {
-      return Stoppage { side, reason: @reason_for_no_group(side, @roster.names_of(down), down) }
-    }
+  claim match result {
+    some(found) => found.is_true(@reads.rule, @writes.rule, @max_group_size, @roster.names_of(down))
+    none => @can_draw_both(@roster.names_of(down))
   }
 
-  none
+  @side_stoppage(:read, down) else @side_stoppage(:write, down)
+}
+
+fn Plan.side_stoppage(self, side: Side, down: BitSet) -> Stoppage? {
+  claim match result {
+    some(found) => found.side == side
+      and found.reason is :over_size_limit(_) | :too_many_down(_)
+      and @is_true_reason(found.reason, side, @roster.names_of(down))
+    none => any group: List<Text> { @can_draw(group, side, @roster.names_of(down)) }
+  }
+
+  names = @roster.names_of(down)
+  if @menu(side).groups.first_where(group => not group.has_any(down)) is some(up) {
+    prove @can_draw(@roster.names_of(up), side, names)
+    return none
+  }
+
+  Stoppage { side, reason: @reason_for_no_group(side, names, down) }
 }
 
 fn Plan.prepare(self, own: BitSet, retuned_for: BitSet) -> Outage {
+  claim identical(result.own, own)
+  claim every number: Int {
+    result.down.has(number) == (own.has(number) or retuned_for.has(number))
+  }
+
+  claim if result.preparation is :tuned(tuning) { tuning.is_for(@reads, @writes) }
+  claim @is_true_preparation(result.preparation, @roster.names_of(result.down))
+
   var down = copy own
   down.add_all(retuned_for)
   preparation: Preparation = match @stoppage(down) {
@@ -75,14 +173,45 @@ fn Plan.prepare(self, own: BitSet, retuned_for: BitSet) -> Outage {
 
 // Returns the tuning of the fitting outage with the most replicas, which is the first on a tie.
 fn best_fit(outages: [Outage], down: BitSet) -> read Tuning? {
-  var best: read Tuning? = none, most = 0
-  for outage in outages {
+  claim (result is none) == every outage in outages { not outage.fits(down) }
+  claim if result is some(chosen) {
+    any at, outage in outages {
+      outage.preparation is :tuned(tuning)
+        and identical(tuning, chosen)
+        and is_best_fit(outages, at, down)
+    }
+  }
+
+  var best: read Tuning? = none, most = -1
+  spec var place = 0
+  for at, outage in outages {
+    invariant match best {
+      none => most == -1 and every done in outages[..at] { not done.fits(down) }
+      some(chosen) => is_best_fit(outages[..at], place, down)
+        and most == outages[place].size
+        and outages[place].preparation is :tuned(its)
+        and identical(its, chosen)
+    }
+
     :tuned(tuning) = outage.preparation else continue
     if outage.size > most and down.has_all(outage.down) {
       best = tuning
       most = outage.size
+      spec place = at
     }
   }
 
   best
+}
+
+spec fn Outage.fits(self, down: BitSet) -> Bool {
+  @preparation is :tuned(_) and is_within(@down, down)
+}
+
+spec fn is_best_fit(outages: [Outage], best: Int, down: BitSet) -> Bool {
+  0 <= best < outages.size and outages[best].fits(down) and every at, rival in outages {
+    if rival.fits(down) {
+      rival.size < outages[best].size or rival.size == outages[best].size and best <= at
+    }
+  }
 }

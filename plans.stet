@@ -53,10 +53,22 @@ pub fn Plan.groups(self, side: Side) -> List<Group> {
 // Returns the same groups, with the probabilities that a draw starts from when these replicas are
 // down. The groups that the draw would then leave out are still there.
 pub fn Plan.groups_when_down(self, side: Side, down: [Text]) -> List<Group> fails Problem {
+  claim fails == any name in down { not @replica_names().has(name) }
+  claim if succeeds {
+    result.sum(group => group.probability.units) == Probability(1).units
+      and (every group in result { group.probability >= 0 })
+      and lists_minimal(result.map(group => group.members), @rule(side), @size_limit())
+  }
+
   @groups_with(side, @odds(side, @roster.set_of(down)))
 }
 
 fn Plan.groups_with(self, side: Side, odds: Odds) -> List<Group> {
+  proved require odds.group_count == @menu(side).groups.size
+  claim result.sum(group => group.probability.units) == Probability(1).units
+  claim every group in result { group.probability >= 0 }
+  claim lists_minimal(result.map(group => group.members), @rule(side), @size_limit())
+
   probabilities = odds.probabilities()
   menu = @menu(side)
   var groups = List<Group>()
@@ -84,7 +96,9 @@ pub fn Plan.retune(edit self, down: [Text]) fails Problem {
   claim @size_limit() == (old self).size_limit() and @replica_names() == (old self).replica_names()
   claim if fails { identical(self, old self) }
   claim if fails problem { (old self).stops_a_side(problem, down) }
-  claim if succeeds { (old self).can_draw_both(down) }
+  claim if succeeds { (old self).can_draw_both(down) and @is_prepared_for(down) }
+  claim @outages.size == (old @outages).size
+  claim every at, outage in @outages { identical(outage.own, (old @outages)[at].own) }
 
   _ = @candidates(:read, down)
   _ = @candidates(:write, down)
@@ -111,6 +125,8 @@ fn Plan.menu(self, side: Side) -> read Menu {
 
 // Returns the odds that draws, reports and listings start from while these replicas are down.
 fn Plan.odds(self, side: Side, down: BitSet) -> read Odds {
+  claim result.group_count == @menu(side).groups.size
+
   tuning = best_fit(@outages, down) else return @main.odds(side)
   tuning.odds(side)
 }

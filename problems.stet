@@ -18,6 +18,24 @@ pub type Problem =
 // or `:over_size_limit`.
 pub data Stoppage { side: Side, reason: Problem }
 
+// The side really has no group up, the reason is the right one, and the reads are blamed first.
+pub spec fn Stoppage.is_true(self, reads: Rule, writes: Rule, limit: Size?, down: [Text]) -> Bool {
+  rule = if @side is :read { reads } else { writes }
+  not has_group_up(rule, limit, down)
+    and (@side is :read or has_group_up(reads, limit, down))
+    and match @reason {
+      :too_many_down(named) => named == @side and not has_group_up(rule, none, down)
+      :over_size_limit(offered) => is_minimal_for(offered, rule) and not overlap(offered, down)
+      else => false
+    }
+}
+
+pub spec fn has_group_up(rule: Rule, limit: Size?, down: [Text]) -> Bool {
+  any group: List<Text> {
+    satisfies(group, rule) and not overlap(group, down) and is_within_limit(group, limit)
+  }
+}
+
 pub spec fn Problem.is_pair_or_bad_input(self) -> Bool {
   self is :groups_miss(_)
     or self is :bad_capacity(_) | :bad_read_share | :repeated_replica(_) | :unknown_replica(_)

@@ -55,6 +55,15 @@ pub fn tune(setup: Setup) -> Plan fails Problem {
   claim if succeeds { always_overlap(setup.reads, setup.writes) }
   claim if fails Problem.groups_miss(miss) { miss.is_allowed_by(setup.reads, setup.writes) }
   claim if fails Problem.no_groups(side) { setup.has_no_groups(side) }
+  claim if succeeds { result.is_prepared_for([]) }
+  claim if succeeds {
+    every outage in setup.outages { result.can_draw_both(outage) }
+  }
+
+  claim if fails Problem.unsurvivable(outage, stoppage) {
+    stoppage.is_true(setup.reads, setup.writes, setup.max_group_size, outage)
+      and setup.outages.any(named => have_same_members(named, outage))
+  }
 
   // If a group that can be listed misses the other side, only a bad number or name hides the pair.
   claim if setup.reads.minimal_groups(setup.max_group_size, setup.max_steps) returns groups {
@@ -77,6 +86,12 @@ pub fn tune(setup: Setup) -> Plan fails Problem {
   main = best_tuning(reads, writes, BitSet.new())
   var plan = Plan { roster, max_group_size: setup.max_group_size, reads, writes, main, outages: [] }
   plan.check_survives(outages)
+  prove plan.can_draw_both([]) by {
+    prove plan.can_draw(plan.roster.names_of(plan.reads.groups[0]), :read, [])
+    prove plan.can_draw(plan.roster.names_of(plan.writes.groups[0]), :write, [])
+  }
+
+  prove every outage in setup.outages { plan.can_draw_both(outage) }
   plan.outages = outages.map(own => plan.prepare(own, BitSet.new()))
   plan
 }

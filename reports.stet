@@ -46,6 +46,8 @@ pub type Outlook = max_requests(F64) | set_aside(Stoppage)
 
 // Returns an entry for each of the setup's outages, in the setup's order. It tunes nothing.
 pub fn Plan.overview(self) -> List<OutageEntry> {
+  claim balance never called
+
   @outages.map(outage => OutageEntry {
     replicas: @roster.names_of(outage.own),
     outlook: @outlook(outage),

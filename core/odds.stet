@@ -27,7 +27,10 @@ pub fn Odds.new(group_count: Size, weights: [Weight]) -> Odds {
 
   var amounts = List.filled(group_count, 0.0), favored = List<Candidate>()
   for weight in weights { amounts[weight.group] += weight.amount }
-  for group, probability in normalize(amounts) {
+  probabilities = normalize(amounts)
+  for group, probability in probabilities {
+    invariant favored.sum(each => each.weight) == probabilities[..group].sum(each => each.units)
+
     if probability > 0 { favored.push(Candidate { group, weight: probability.units }) }
   }
 
@@ -40,7 +43,15 @@ pub fn Odds.probabilities(self) -> List<Probability> {
   claim every group, probability in result { probability.units == @units_of(group) }
 
   var probabilities = List.filled(@group_count, Probability(0))
-  for each in @favored { probabilities[each.group] += Probability.units(each.weight) }
+  for done, each in @favored {
+    invariant probabilities.sum(p => p.units) == @favored[..done].sum(added => added.weight)
+    invariant every group, probability in probabilities {
+      probability >= 0 and probability.units == weight_of(@favored[..done], group)
+    }
+
+    probabilities[each.group] += Probability.units(each.weight)
+  }
+
   probabilities
 }
 
