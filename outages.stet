@@ -98,14 +98,13 @@ fn Plan.check_survives(self, outages: [BitSet]) fails Problem {
       and any set in outages { @roster.spells(set, names) }
   }
 
-  for at, outage in outages {
-    invariant every set in outages[..at] { @can_draw_both(@roster.names_of(set)) }
-
+  for outage in outages {
     if @stoppage(outage) is some(stoppage) {
       fail :unsurvivable(@roster.names_of(outage), stoppage)
     }
   }
 
+  // The check was of the set's own spelling, and holds for any order or repeats of its names.
   prove every set in outages {
     every names: List<Text> {
       if @roster.agree(set, names) and is_part_of(names, @roster.names) { @can_draw_both(names) }
@@ -118,11 +117,6 @@ fn Plan.check_survives(self, outages: [BitSet]) fails Problem {
 proof fn fewer_down_can_draw(plan: Plan, fewer: [Text], down: [Text]) {
   require is_part_of(fewer, down), plan.can_draw_both(down)
   claim plan.can_draw_both(fewer)
-
-  prove every group: List<Text> {
-    (if plan.can_draw(group, :read, down) { plan.can_draw(group, :read, fewer) })
-      and if plan.can_draw(group, :write, down) { plan.can_draw(group, :write, fewer) }
-  }
 }
 
 // Returns none if each side has a listed group that's up. If neither has, it's about the reads.

@@ -86,6 +86,8 @@ pub fn tune(setup: Setup) -> Plan fails Problem {
   main = best_tuning(reads, writes, BitSet.new())
   var plan = Plan { roster, max_group_size: setup.max_group_size, reads, writes, main, outages: [] }
   plan.check_survives(outages)
+
+  // An empty outage isn't checked, and needn't be, since each side has a group.
   prove plan.can_draw_both([]) by {
     prove plan.can_draw(plan.roster.names_of(plan.reads.groups[0]), :read, [])
     prove plan.can_draw(plan.roster.names_of(plan.writes.groups[0]), :write, [])
