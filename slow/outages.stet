@@ -1,0 +1,10 @@
+// Prepares each single and each zone of a large rule, which takes half a minute after `stet build`.
+// To compare its memory with that of no outages, pass `none`.
+
+import quorum { outages_up_to }
+import ../tests/five_zones { check_outages, zones }
+
+fn main() {
+  singles = outages_up_to(1, zones().flat_map(zone => zone))
+  check_outages(if Env.args().is_empty() { singles + zones() } else { [] })
+}
