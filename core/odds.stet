@@ -117,6 +117,18 @@ pub fn Odds.draw(self, groups: [BitSet], down: BitSet, edit rng: random.Rng) -> 
   if candidates.is_empty() { none } else { pick(candidates, edit rng).group }
 }
 
+// Returns one of these positions, which are all different. The favored groups among them keep their
+// proportions. If there are none, all are equally likely.
+pub fn Odds.draw_among(self, positions: [Size], edit rng: random.Rng) -> Size {
+  require not positions.is_empty()
+  claim positions.has(result)
+
+  allowed = BitSet.of(positions)
+  favored = @favored.filter(each => allowed.has(each.group))
+  if favored.is_empty() { return positions[rng.below(positions.size)] }
+  pick(favored, edit rng).group
+}
+
 fn pick(candidates: [Candidate], edit rng: random.Rng) -> Candidate {
   require not candidates.is_empty()
   claim candidates.has(result)

@@ -16,3 +16,21 @@ test "only the groups in use are kept, however long the list is" {
   expect probabilities.size == 10_000 and probabilities.count(each => each == 0) == 9998
   expect probabilities[7] == 0.25 and probabilities[9000] == 0.75
 }
+
+// Returns how many of 10,000 draws each of five groups gets, to the nearest thousand.
+fn tenths_among(positions: [Size]) -> List<Int> {
+  odds = Odds(5, [
+    Weight { group: 0, amount: 5.0 },
+    Weight { group: 2, amount: 4.0 },
+    Weight { group: 3, amount: 1.0 },
+  ])
+
+  var rng = random.new(1), counts = List.filled(5, 0)
+  for _ in 0..10_000 { counts[odds.draw_among(positions, edit rng)] += 1 }
+  counts.map(count => (count + 500) / 1000)
+}
+
+test "a draw among some groups keeps their proportions, or is even if all have zero" {
+  expect tenths_among([1, 2, 3]) == [0, 0, 8, 2, 0]
+  expect tenths_among([1, 4]) == [0, 5, 0, 0, 5]
+}
