@@ -3,7 +3,7 @@
 
 pub module
 
-part draws, misses, outages, plans, problems, reports, rules
+part draws, misses, outages, plans, problems, redraws, reports, rules
 
 import bitset { BitSet }
 import random
@@ -15,6 +15,7 @@ import ./core/odds { Candidate, Odds }
 import ./core/overlap { find_apart }
 import ./core/probability as exact
 import ./core/roster { Roster }
+import ./core/stand_ins { closest_groups }
 
 // This is enough for majorities of 23 replicas, which have 1.35 million groups on each side.
 pub const default_max_steps = 10_000_000

@@ -1,0 +1,33 @@
+// Finds the listed groups that a redraw chooses from.
+
+import bitset { BitSet }
+
+// Returns the positions of the groups that are up, and closest to the earlier group. `kept` has
+// those of its members that are up, and `earlier_size` counts them all.
+pub fn closest_groups(
+  groups: [BitSet],
+  kept: BitSet,
+  earlier_size: Size,
+  down: BitSet,
+) -> List<Size> {
+  var closest = List<Size>(), least = Int.max_value()
+  for at, group in groups {
+    if group.has_any(down) { continue }
+    distance = distance_to(group, kept, earlier_size)
+    if distance < least {
+      closest.clear()
+      least = distance
+    }
+
+    if distance == least { closest.push(at) }
+  }
+
+  closest
+}
+
+// A group that only swaps each member that's down for one stand-in comes before all others. There
+// may be none, and then the fewer stand-ins a group needs, the closer it is.
+fn distance_to(group: BitSet, kept: BitSet, earlier_size: Size) -> Int {
+  size = group.count()
+  if size == earlier_size and group.has_all(kept) { -1 } else { size - group.count_shared(kept) }
+}
