@@ -86,7 +86,7 @@ test "a misspelled name isn't taken for a replica that's up" {
   expect tune(three_readers()).draw(:read, ["A"], edit rng) fails :unknown_replica("A")
 }
 
-test "tasks that share a plan draw what each would alone" {
+test "tasks that share a plan draw and redraw what each would alone" {
   rule = majority(replicas(names))
   plan = tune(Setup { ..even_setup(rule, rule), outages: outages_up_to(each(0, 1), names) })
   together = tasks.map(names, down => draw_many(plan, down))
@@ -98,6 +98,7 @@ fn draw_many(plan: Plan, down: Text) -> List<List<Text>> {
   for _ in 0..20 {
     groups.push(plan.draw(:write, [down], edit rng))
     _ = tasks.yield_now()
+    groups.push(plan.redraw(:write, names[..4], [down], edit rng))
   }
 
   groups
