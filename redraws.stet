@@ -13,9 +13,36 @@ pub fn Plan.redraw(
   down: [Text],
   edit rng: random.Rng,
 ) -> List<Text> fails Problem {
+  claim if succeeds { @can_use(result, side, down) }
+  claim if succeeds {
+    is_within_limit(result, @size_limit()) or have_same_members(result, group)
+  }
+
+  claim if @can_use(group, side, down) and is_part_of(group + down, @replica_names()) {
+    succeeds and have_same_members(result, group)
+  }
+
+  // A member that's up is only dropped if the group and its stand-ins are too many for the limit.
+  claim if succeeds and any name in group { not down.has(name) and not result.has(name) } {
+    is_minimal_for(result, @rule(side)) and any whole: List<Text> {
+      whole.all_distinct(name => name)
+        and not is_within_limit(whole, @size_limit())
+        and every name in whole { result.has(name) or group.has(name) and not down.has(name) }
+    }
+  }
+
+  claim if fails problem {
+    @is_true_reason(problem, side, down)
+      or problem is :unknown_replica(name) and group.has(name) and not @replica_names().has(name)
+  }
+
+  claim (fails Problem.unknown_replica(_)) == not is_part_of(group + down, @replica_names())
+  claim balance never called
+
   menu = @menu(side)
   earlier = @roster.set_of(group)
   down_set = @roster.set_of(down)
+  prove earlier.has_any(down_set) == overlap(group, down)
   if not earlier.has_any(down_set) and menu.formula.is_met_by(earlier) {
     return @roster.names_of(earlier)
   }
@@ -25,10 +52,18 @@ pub fn Plan.redraw(
   closest = closest_groups(menu.groups, kept, earlier.count(), down_set)
   if closest.is_empty() { fail @reason_for_no_group(side, down, down_set) }
   chosen = menu.groups[@odds(side, down_set).draw_among(closest, edit rng)]
+  proof naming.minimal_in_names(@roster, menu.rule, menu.formula, chosen, @roster.names_of(chosen))
 
-  var whole = copy chosen
-  whole.add_all(kept)
-  members = @roster.names_of(whole)
+  var joined = copy chosen
+  joined.add_all(kept)
+  proof more_members_hold(menu.formula, chosen, joined)
+  members = @roster.names_of(joined)
+  prove are_apart(joined, down_set)
+  prove not overlap(members, down)
+  prove every name in members {
+    @roster.names_of(chosen).has(name) or group.has(name) and not down.has(name)
+  }
+
   if @max_group_size is some(limit) and members.size > limit { return @roster.names_of(chosen) }
   members
 }

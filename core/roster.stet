@@ -3,7 +3,7 @@
 import bitset { BitSet }
 import ../quorum { Problem, Rule, satisfies }
 import ./formula { Formula, holds }
-import ./sizes { size_below }
+import ./sizes { is_below, size_below }
 
 // A replica's number is its position in `names`.
 pub type Roster { pub readonly names: List<Text>, numbers: Map<Text, Size> }
@@ -105,11 +105,11 @@ pub fn Roster.set_of(self, group: [Text]) -> BitSet fails Problem {
     problem is :unknown_replica(name) and group.has(name) and not @names.has(name)
   }
 
-  claim if succeeds { @agree(result, group) }
+  claim if succeeds { @agree(result, group) and is_below(result, @names.size) }
 
   var set = BitSet.new()
   for at, name in group {
-    invariant @agree(set, group[..at])
+    invariant @agree(set, group[..at]) and is_below(set, @names.size)
 
     set.add(@numbers.get(name) else fail :unknown_replica(name))
   }

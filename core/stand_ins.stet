@@ -1,6 +1,7 @@
 // Finds the listed groups that a redraw chooses from.
 
 import bitset { BitSet }
+import ./formula { are_apart }
 
 // Returns the positions of the groups that are up, and closest to the earlier group. `kept` has
 // those of its members that are up, and `earlier_size` counts them all.
@@ -10,8 +11,17 @@ pub fn closest_groups(
   earlier_size: Size,
   down: BitSet,
 ) -> List<Size> {
+  claim every at in result { at < groups.size and are_apart(groups[at], down) }
+  claim if result.is_empty() {
+    every group in groups { group.has_any(down) }
+  }
+
   var closest = List<Size>(), least = Int.max_value()
   for at, group in groups {
+    invariant if closest.is_empty() {
+      least == Int.max_value() and every done in groups[..at] { done.has_any(down) }
+    }
+
     if group.has_any(down) { continue }
     distance = distance_to(group, kept, earlier_size)
     if distance < least {
