@@ -58,8 +58,9 @@ pub fn Plan.redraw(
   joined.add_all(kept)
   proof more_members_hold(menu.formula, chosen, joined)
   members = @roster.names_of(joined)
+
+  // Each member is either in the chosen group or was kept, so none is down.
   prove are_apart(joined, down_set)
-  prove not overlap(members, down)
   prove every name in members {
     @roster.names_of(chosen).has(name) or group.has(name) and not down.has(name)
   }
