@@ -45,3 +45,15 @@ check_caller outages < <(readme_example 3) 3<<END
 ["e"]: 1333
 ["d", "e"]: 1000
 END
+
+# A call that's added to the package has to be added to every_call.stet too.
+for call in $(sed -nE 's/^pub fn (\w+\.)?(\w+)\(.*/\2/p' "$package"/*.stet); do
+  grep -qE "\b$call\(" "$package/tests/every_call.stet" || { echo "$call isn't called"; exit 1; }
+done
+
+# These say what they print in the comment after each `Console.print`.
+for name in every_call relying_caller; do
+  source=$package/tests/$name.stet
+  check_caller $name < <(sed 's|^import quorum|import acme/quorum|' "$source") \
+    3< <(sed -n 's|.*Console.print.*  // ||p' "$source")
+done
