@@ -11,7 +11,7 @@ import ./search { Budget, Goal, Passed, meets, meets_all, meets_none, mentions_i
 import ./sizes { fewest_to_finish, fits, is_below, is_size_of, shares_only, size_below }
 
 // The list has each minimal group that's within the limit, once, and nothing else.
-pub spec fn is_listing(groups: [BitSet], formula: Formula, width: Int, limit: Size?) -> Bool {
+pub spec fn is_listing(groups: [BitSet], formula: Formula, width: Size, limit: Size?) -> Bool {
   are_distinct(groups)
     and (every group in groups { is_minimal_set(formula, group) and fits(group, width, limit) })
     and every group: BitSet {
@@ -19,7 +19,7 @@ pub spec fn is_listing(groups: [BitSet], formula: Formula, width: Int, limit: Si
     }
 }
 
-pub spec fn is_wanted(group: BitSet, formula: Formula, width: Int, limit: Size?) -> Bool {
+pub spec fn is_wanted(group: BitSet, formula: Formula, width: Size, limit: Size?) -> Bool {
   is_minimal_set(formula, group) and is_below(group, width) and fits(group, width, limit)
 }
 

@@ -43,8 +43,8 @@ pub proof fn listing_in_names(
     }
   } by {
     spec set = roster.known(wanted)
-    minimal_as_set(roster, rule, formula, wanted)
-    known_is_no_larger(roster, wanted)
+    minimal_as_set(roster, rule, formula)
+    known_is_no_larger(roster)
     prove has_same(sets, set)
   }
 }
@@ -63,7 +63,7 @@ pub proof fn listing_covers_names(
       any set in sets { is_within(set, roster.known(group)) }
     }
   } by {
-    known_is_no_larger(roster, group)
+    known_is_no_larger(roster)
     listing.listing_covers(sets, formula, roster.names.size, limit, roster.known(group))
   }
 }
@@ -109,25 +109,33 @@ pub proof fn minimal_in_names(
   prove is_within(set, again)
 }
 
-proof fn minimal_as_set(roster: Roster, rule: Rule, formula: Formula, group: List<Text>) {
-  require roster.translates(rule, formula), is_minimal_for(group, rule)
-  claim is_minimal_set(formula, roster.known(group)) and is_part_of(group, roster.names)
-
-  spec set = roster.known(group)
-  prove every smaller: BitSet {
-    if is_within(smaller, set) and holds(formula, smaller) {
-      is_within(set, smaller) and is_part_of(group, roster.names)
+// This and the next lemma speak of every group, and don't take one. In a caller's proofs, a lemma's
+// parameter may hold names of any length, which `Roster.known` can't be given.
+proof fn minimal_as_set(roster: Roster, rule: Rule, formula: Formula) {
+  require roster.translates(rule, formula)
+  claim every group: List<Text> {
+    if is_minimal_for(group, rule) {
+      is_minimal_set(formula, roster.known(group)) and is_part_of(group, roster.names)
     }
   } by {
-    spec part = roster.names_of(smaller)
-    within_in_names(roster, smaller, part, set, group)
+    spec set = roster.known(group)
+    prove every smaller: BitSet {
+      if is_within(smaller, set) and holds(formula, smaller) {
+        is_within(set, smaller) and is_part_of(group, roster.names)
+      }
+    } by {
+      spec part = roster.names_of(smaller)
+      within_in_names(roster, smaller, part, set, group)
+    }
   }
 }
 
 // The list may name a replica twice, or one that isn't on the roster.
-proof fn known_is_no_larger(roster: Roster, group: List<Text>) {
-  claim size_below(roster.known(group), roster.names.size) <= group.size
-
-  spec once = roster.names_of(roster.known(group))
-  pigeonhole(once, name => name, group)
+proof fn known_is_no_larger(roster: Roster) {
+  claim every group: List<Text> {
+    size_below(roster.known(group), roster.names.size) <= group.size
+  } by {
+    spec once = roster.names_of(roster.known(group))
+    pigeonhole(once, name => name, group)
+  }
 }

@@ -5,7 +5,7 @@ import ./formula { Formula, holds, is_within, mentions }
 import ./search { Goal, meets, meets_all, mentions_in, mentions_left }
 
 // Proofs don't know what a BitSet's `count` gives, so they count the members below some width.
-pub spec fn size_below(group: BitSet, width: Int) -> Int {
+pub spec fn size_below(group: BitSet, width: Size) -> Int {
   claim result >= 0
 
   if width <= 0 { 0 } else { size_below(group, width - 1) + Int(group.has(width - 1)) }
@@ -17,11 +17,11 @@ pub spec fn is_below(group: BitSet, width: Int) -> Bool {
   }
 }
 
-pub spec fn fits(group: BitSet, width: Int, limit: Size?) -> Bool {
+pub spec fn fits(group: BitSet, width: Size, limit: Size?) -> Bool {
   if limit is some(most) { size_below(group, width) <= most }
 }
 
-pub spec fn is_size_of(size: Int, group: BitSet, width: Int) -> Bool {
+pub spec fn is_size_of(size: Int, group: BitSet, width: Size) -> Bool {
   if is_below(group, width) {
     size_below(group, width) == size
   } else {
