@@ -1,8 +1,7 @@
 # Notes
 
 ## Open questions about the spec
-1. **Is it right that a redraw sometimes has more or fewer stand-ins than members that are down?** The ticket asks for one each, but that isn't always a quorum. With three zones of three, redraw [e1, e2, w1, w2] with e1 and e3 down: no single stand-in meets the rule (rule 1), and a quorum is up, so it can't fail (rule 5). Today it takes the fewest stand-ins that do, as in [e2, w1, w2, n1, n2]. Nor is a group padded with useless stand-ins where fewer do.
-2. **Should a redraw keep a member that's up but no longer needed,** like e2 there? Today it stays, as the ticket says, unless that would go over the size limit. So unlike a draw, a redraw may have members to spare.
+None.
 
 ## Rules that must always hold
 1. A group that I draw or redraw satisfies its rule.
@@ -24,7 +23,8 @@
 - A draw never goes over the size limit. If only larger groups are up, its failure offers one of them.
 - Two write groups needn't overlap. `find_miss(writes, writes)` checks it for a protocol that needs it.
 - A draw never tunes. In an outage that wasn't prepared, it's up to the caller to `retune`.
-- A redraw keeps the members that are up, and has one stand-in for each that's down, if that can make a listed group. Otherwise it adds the fewest stand-ins that complete a listed group. If the members that are up wouldn't then all fit in the size limit, it gives just that listed group.
+- A redraw keeps the members that are up, and has one stand-in for each that's down, if that can make a listed group. Otherwise it adds the fewest stand-ins that complete a listed group. If the members that are up wouldn't then all fit in the size limit, it gives just that listed group. So unlike a draw, a redraw may have members to spare.
+- A redraw's result is more likely when several listed groups lead to it.
 - The listed groups that a redraw could use keep the proportions that a draw with the same replicas down starts from. If all have zero, they're equally likely.
 - A redraw takes any group, drawn or not. One that satisfies the rule and has nobody down comes back whole, even if it has members to spare or is over the size limit. One that doesn't satisfy the rule gets the stand-ins that it needs. Any other failure than an unknown name is the one that a draw would give.
 - The order and repeats of a redraw's names don't matter, and its answer is in the order of the setup's replicas. An unknown name in the group is refused before one among those that are down.
