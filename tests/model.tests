@@ -89,6 +89,15 @@ pub fn Cluster.setup(self) -> Setup {
   }
 }
 
+// Returns the least capacity for this side among these replicas, or 1 if there are none.
+pub fn slowest(setup: Setup, side: Side, members: [Text]) -> F64 {
+  capacities = setup.replicas.filter(replica => members.has(replica.name)).map(replica => {
+    if side is :read { replica.capacity } else { replica.write_capacity else replica.capacity }
+  })
+
+  F64(capacities.min() else 1)
+}
+
 fn smallest_size(rule: Rule) -> Size {
   sizes = all_groups().filter(group => rule.is_met_by(group)).map(group => group.size)
   sizes.min() else panic("some group meets the rule")

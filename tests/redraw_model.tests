@@ -1,8 +1,9 @@
 // Redraws in generated setups, against a model that only uses names and the plan's listings.
 
+import math
 import quorum { Group, Plan, Setup, Side, outages_up_to, tune }
 import random
-import ./model { Cluster, all_groups, group_of, names }
+import ./model { Cluster, all_groups, group_of, names, slowest }
 
 // Returns a plan that's prepared for each single outage that it can survive.
 fn prepared_plan(cluster: Cluster) -> Plan {
@@ -37,7 +38,7 @@ fn chances(
   side: Side,
   group: [Text],
   down: [Text],
-  limit: Size,
+  setup: Setup,
 ) -> Map<List<Text>, F64> {
   var found = Map<List<Text>, F64>()
   kept = without(group, down)
@@ -47,15 +48,16 @@ fn chances(
   }
 
   options = closest(plan.groups_when_down(side, down), group, down)
-  total = options.sum(option => option.probability.units)
-  for option in options {
-    whole = names.filter(name => kept.has(name) or option.members.has(name))
-    chance = if total == 0 {
-      1.0 / F64(options.size)
-    } else {
-      F64(option.probability.units) / F64(total)
-    }
+  limit = setup.max_group_size else names.size
+  weights = if options.any(option => option.probability > 0) {
+    options.map(option => F64(option.probability))
+  } else {
+    options.map(option => slowest(setup, side, without(option.members, group)))
+  }
 
+  for at, option in options {
+    whole = names.filter(name => kept.has(name) or option.members.has(name))
+    chance = weights[at] / math.sum(weights)
     if chance > 0.0 {
       found.get_or_insert(if whole.size <= limit { whole } else { option.members }, 0.0) += chance
     }
@@ -70,13 +72,13 @@ test "whoever is down, a redraw gives what the model allows, or fails as a draw 
   seed: u8,
 ) {
   plan = prepared_plan(cluster)
-  limit = cluster.setup().max_group_size else names.size
+  setup = cluster.setup()
   var rng = random.new(seed)
   for side in Side.all {
     listed = (try rng.choice(plan.groups(side))).members
     for group in [listed, group_of(Int(bits))] {
       for down in all_groups() {
-        allowed = chances(plan, side, group, down, limit)
+        allowed = chances(plan, side, group, down, setup)
         redrawn = plan.redraw(
           side,
           group.reversed() + group,
@@ -97,10 +99,29 @@ test "whoever is down, a redraw gives what the model allows, or fails as a draw 
 
 test "redraws come as often as the model says" (cluster: Cluster, side: Side, seed: u8) {
   plan = prepared_plan(cluster)
-  var rng = random.new(seed), counts = Map<List<Text>, Int>()
+  var rng = random.new(seed)
   group = plan.draw(side, [], edit rng)
-  down = rng.sample(group, 1)
-  expected = chances(plan, side, group, down, cluster.setup().max_group_size else names.size)
+  expect_frequencies(plan, side, group, rng.sample(group, 1), cluster.setup())
+}
+
+// A retune for all the others leaves most groups with zero.
+test "redraws come as often as the model says, once replicas that were retuned for are back" (
+  cluster: Cluster,
+  side: Side,
+  seed: u8,
+) {
+  var plan = tune(cluster.setup()), rng = random.new(seed)
+  used = Side.all.flat_map(each => plan.draw(each, [], edit rng))
+  plan.retune(without(names, used))
+  group = (try rng.choice(plan.groups(side))).members
+  for name in group {
+    expect_frequencies(plan, side, group, [name], cluster.setup())
+  }
+}
+
+fn expect_frequencies(plan: Plan, side: Side, group: [Text], down: [Text], setup: Setup) {
+  var rng = random.new(1), counts = Map<List<Text>, Int>()
+  expected = chances(plan, side, group, down, setup)
   if expected.is_empty() { return }
 
   // The margin is over six standard deviations.
