@@ -12,7 +12,7 @@ None.
 4. Each side's probabilities add up to exactly one, whoever is down.
 5. I'm never told that a side has no quorum while the replicas that are up satisfy its rule, or that only groups over the size limit are up while one within it is.
 6. The list has every minimal group within the size limit, once, and nothing else.
-7. The reported loads are what the draws cause, and no choice of probabilities beats the reported bound.
+7. The reported loads are what the draws cause, also when every group that's up has zero, and no choice of probabilities beats the reported bound.
 8. In a prepared outage, draws serve as many requests as retuning for it would, to within a millionth. After a retune, the prepared outage includes the replicas that I retuned for.
 9. A newly tuned plan can draw a read and a write in every outage that I named.
 10. If no member of the group that I drew is down, a redraw gives it back.
@@ -25,7 +25,7 @@ None.
 - A draw never tunes. In an outage that wasn't prepared, it's up to the caller to `retune`.
 - A redraw keeps the members that are up, and has one stand-in for each that's down, if that can make a listed group. Otherwise it adds the fewest stand-ins that complete a listed group. If the members that are up wouldn't then all fit in the size limit, it gives just that listed group. So unlike a draw, a redraw may have members to spare.
 - A redraw's result is more likely when several listed groups lead to it.
-- The listed groups that a redraw could use keep the proportions that a draw with the same replicas down starts from. If all have zero, they're equally likely.
+- The listed groups that a redraw could use keep the proportions that a draw with the same replicas down starts from. If all have zero, each is picked in proportion to the capacity of its slowest stand-in, or equally if they need none.
 - A redraw takes any group, drawn or not. One that satisfies the rule and has nobody down comes back whole, even if it has members to spare or is over the size limit. One that doesn't satisfy the rule gets the stand-ins that it needs. Any other failure than an unknown name is the one that a draw would give.
 - The order and repeats of a redraw's names don't matter, and its answer is in the order of the setup's replicas. An unknown name in the group is refused before one among those that are down.
 - The order and repeats of an outage's names don't matter. Outages with the same replicas count as one, at the first's place, and an empty one is ignored.
@@ -39,7 +39,7 @@ None.
 - Every outage of 1 to k of some names is none at all if k is 0 or less.
 - The bound covers only the listed groups, so `possible_improvement()` can be zero when raising the size limit would lower the load.
 - Nesting has no limit. README.md warns of what a very deep rule costs.
-- When some replicas are down, the groups that are up keep their tuned proportions. If all of those have a probability of zero, each listed group that's up is equally likely, whatever its members' capacities.
+- When some replicas are down, the groups that are up keep their tuned proportions. If all of those have a probability of zero, each listed group that's up is picked in proportion to the capacity of its slowest member. Writes go by the write capacity, in a redraw too. The listings don't show those chances, but a report does.
 - A name that isn't one of the replicas is refused, in a rule, an outage, a group to redraw or a list of those that are down. Names are compared exactly.
 - A replica that no rule names is allowed, and has no load.
 - A replica that's named twice in an `at_least` counts twice, which gives weighted votes.

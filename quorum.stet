@@ -8,10 +8,11 @@ part draws, misses, outages, plans, problems, redraws, reports, rules
 import bitset { BitSet }
 import random
 import ./core/balance { Demand, balance }
+import ./core/capacities { Capacities }
 import ./core/formula { Formula, are_apart, holds, is_within, more_members_hold }
 import ./core/listing { is_listing, list_minimal }
 import ./core/naming
-import ./core/odds { Candidate, Odds }
+import ./core/odds { Candidate, Odds, total_weight }
 import ./core/overlap { find_apart }
 import ./core/probability as exact
 import ./core/roster { Roster }
@@ -127,8 +128,9 @@ fn Setup.menu(self, side: Side, roster: Roster, formula: Formula) -> Menu fails 
     fail :no_groups(side)
   }
 
-  costs = @replicas.map(replica => share / F64(replica.capacity_for(side)))
-  Menu { rule, formula, groups, costs }
+  capacities = @replicas.map(replica => replica.capacity_for(side))
+  costs = capacities.map(capacity => share / F64(capacity))
+  Menu { rule, formula, groups, capacities: Capacities(capacities), costs }
 }
 
 fn Replica.capacity_for(self, side: Side) -> Int {

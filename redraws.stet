@@ -51,7 +51,13 @@ pub fn Plan.redraw(
   kept.remove_all(down_set)
   closest = closest_groups(menu.groups, kept, earlier.count(), down_set)
   if closest.is_empty() { fail @reason_for_no_group(side, down, down_set) }
-  chosen = menu.groups[@odds(side, down_set).draw_among(closest, edit rng)]
+  at = @odds(side, down_set).draw_among(
+    closest,
+    each => menu.capacities.slowest(menu.groups[each], ignored: kept),
+    edit rng,
+  )
+
+  chosen = menu.groups[at]
   proof naming.minimal_in_names(@roster, menu.rule, menu.formula, chosen, @roster.names_of(chosen))
 
   var joined = copy chosen

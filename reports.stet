@@ -58,8 +58,8 @@ fn Plan.outlook(self, outage: Outage) -> Outlook {
   match outage.preparation {
     :set_aside(stoppage) => :set_aside(stoppage)
     :tuned(tuning) => {
-      read_chances = @chances(:read, tuning.reads.candidates(@reads.groups, outage.down))
-      write_chances = @chances(:write, tuning.writes.candidates(@writes.groups, outage.down))
+      read_chances = @chances(:read, @reads.candidates(tuning.reads, outage.down))
+      write_chances = @chances(:write, @writes.candidates(tuning.writes, outage.down))
       :max_requests(1.0 / peak_of(@loads(read_chances, write_chances)))
     }
   }
@@ -84,11 +84,11 @@ fn peak_of(loads: [ReplicaLoad]) -> F64 {
 
 // Returns each replica's chance of being in a draw from these candidates.
 fn Plan.chances(self, side: Side, candidates: [Candidate]) -> List<F64> {
-  var weights = List.filled(@roster.names.size, 0), total = 0
+  var weights = List.filled(@roster.names.size, i128(0))
   for candidate in candidates {
-    total += candidate.weight
     for member in @menu(side).groups[candidate.group].iter() { weights[member] += candidate.weight }
   }
 
+  total = total_weight(candidates)
   weights.map(weight => F64(weight) / F64(total))
 }

@@ -3,7 +3,8 @@
 import bitset { BitSet }
 import random
 import ./balance { Weight }
-import ./formula { are_apart }
+import ./capacities { Capacities }
+import ./formula { Formula, are_apart }
 import ./probability { Probability, is_distribution, normalize }
 
 // Only the few groups whose probability isn't zero are kept, so the size doesn't grow with the
@@ -56,8 +57,13 @@ pub fn Odds.probabilities(self) -> List<Probability> {
 }
 
 // Returns the groups that a draw chooses from. The favored groups that are up keep their
-// proportions. If none of them is up, all the groups that are up are equally likely.
-pub fn Odds.candidates(self, groups: [BitSet], down: BitSet) -> List<Candidate> {
+// proportions. If none of them is up, each group that's up goes by its slowest member's capacity.
+pub fn Odds.candidates(
+  self,
+  groups: [BitSet],
+  capacities: Capacities,
+  down: BitSet,
+) -> List<Candidate> {
   require groups.size == @group_count
   claim every each in result {
     each.group < groups.size and are_apart(groups[each.group], down)
@@ -85,14 +91,24 @@ pub fn Odds.candidates(self, groups: [BitSet], down: BitSet) -> List<Candidate> 
 
   if not live.is_empty() { return live }
   for at, group in groups {
-    if not group.has_any(down) { live.push(Candidate { group: at, weight: 1 }) }
+    if not group.has_any(down) {
+      live.push(Candidate { group: at, weight: capacities.slowest(group) })
+    }
   }
 
   live
 }
 
 // Returns the position of one of the candidates, by its weight, or none if every group is down.
-pub fn Odds.draw(self, groups: [BitSet], down: BitSet, edit rng: random.Rng) -> Size? {
+// Each group meets the formula.
+pub fn Odds.draw(
+  self,
+  groups: [BitSet],
+  formula: Formula,
+  capacities: Capacities,
+  down: BitSet,
+  edit rng: random.Rng,
+) -> Size? {
   require groups.size == @group_count
   claim if result is some(at) { at < groups.size and are_apart(groups[at], down) }
   claim if result is none {
@@ -104,40 +120,65 @@ pub fn Odds.draw(self, groups: [BitSet], down: BitSet, edit rng: random.Rng) -> 
     every other, group in groups { @units_of(other) == 0 or group.has_any(down) }
   }
 
-  // Guessing gives each group that's up the same chance too, and is far quicker than listing them,
-  // unless very few are up.
-  if @favored.all(each => groups[each.group].has_any(down)) {
-    for _ in 0..groups.size / 16 {
+  // Keeping a guess in proportion to its slowest member gives each group its chance too. That's far
+  // quicker than listing them, unless very few are up, or a few are far faster than the rest.
+  guesses = groups.size / 16
+  if guesses > 0 and @favored.all(each => groups[each.group].has_any(down)) {
+    ceiling = capacities.ceiling(formula, down)
+    for _ in 0..guesses {
       at = Size(rng.below(groups.size))
-      if not groups[at].has_any(down) { return at }
+      if not groups[at].has_any(down) and rng.below(ceiling) < capacities.slowest(groups[at]) {
+        return at
+      }
     }
   }
 
-  candidates = @candidates(groups, down)
+  candidates = @candidates(groups, capacities, down)
   if candidates.is_empty() { none } else { pick(candidates, edit rng).group }
 }
 
 // Returns one of these positions, which are all different. The favored groups among them keep their
-// proportions. If there are none, all are equally likely.
-pub fn Odds.draw_among(self, positions: [Size], edit rng: random.Rng) -> Size {
+// proportions. If there are none, each goes by its `weight`.
+pub fn Odds.draw_among(
+  self,
+  positions: [Size],
+  weight: pure fn(Size) -> Int,
+  edit rng: random.Rng,
+) -> Size {
   require not positions.is_empty()
   claim positions.has(result)
 
   allowed = BitSet.of(positions)
   favored = @favored.filter(each => allowed.has(each.group))
-  if favored.is_empty() { return positions[rng.below(positions.size)] }
-  pick(favored, edit rng).group
+  if not favored.is_empty() { return pick(favored, edit rng).group }
+  pick(positions.map(group => Candidate { group, weight: weight(group) }), edit rng).group
 }
 
 fn pick(candidates: [Candidate], edit rng: random.Rng) -> Candidate {
   require not candidates.is_empty()
   claim candidates.has(result)
 
-  candidates[holder(candidates, rng.below(candidates.sum(each => each.weight)))]
+  candidates[holder(candidates, ticket_below(total_weight(candidates), edit rng))]
+}
+
+// A weight may be a capacity of any size, so two of them needn't add up in an Int.
+pub fn total_weight(candidates: [Candidate]) -> i128 {
+  var total: i128 = 0
+  for each in candidates { total += each.weight }
+  total
+}
+
+// Each number from 0 to `count - 1` is equally likely.
+fn ticket_below(count: i128, edit rng: random.Rng) -> i128 {
+  if Int.of(count) is some(few) { return rng.below(few) }
+  loop {
+    ticket = (i128(rng.below(Int(count >> 64) + 1)) << 64) + rng.next()
+    if ticket < count { return ticket }
+  }
 }
 
 // Each candidate holds a run of as many tickets as its weight. Returns the position of this one's.
-fn holder(candidates: [Candidate], ticket: Int) -> Size {
+fn holder(candidates: [Candidate], ticket: i128) -> Size {
   require ticket >= 0
   claim result < candidates.size
   claim 0 <= ticket - candidates[..result].sum(each => each.weight) < candidates[result].weight

@@ -1,12 +1,30 @@
-// With 32 groups a draw makes two guesses, so both guessing and listing have their turn.
-test "when the favored groups are down, the others that are up are equally likely" {
+// Each group is one of 32 replicas, and only the first is favored. With 32 groups a draw makes two
+// guesses, so both guessing and listing have their turn.
+fn draw_one_of_32(capacities: Capacities, down: BitSet, edit rng: random.Rng) -> Size? {
   groups = List.filled_by(32, at => BitSet.of([at]))
-  odds = Odds(32, [Weight { group: 0, amount: 1.0 }])
+  formula: Formula = :threshold(1, List.filled_by(32, at => :member(at)))
+  Odds(32, [Weight { group: 0, amount: 1.0 }]).draw(groups, formula, capacities, down, edit rng)
+}
+
+test "when the favored groups are down, the others that are up are equally likely if equally fast" {
+  capacities = Capacities(List.filled(32, each(1, Int.max_value())))
   down = BitSet.new().complement(24)
   var rng = random.new(1), counts = List.filled(32, 0)
-  for _ in 0..8000 { counts[try odds.draw(groups, down, edit rng)] += 1 }
+  for _ in 0..8000 { counts[try draw_one_of_32(capacities, down, edit rng)] += 1 }
   expect counts[..24].sum() == 0 and counts[24..].all(count => 850 < count < 1150)
-  expect odds.draw(groups, BitSet.new().complement(32), edit rng) is none
+  expect draw_one_of_32(capacities, BitSet.new().complement(32), edit rng) is none
+}
+
+// The groups that are up have weights of 1, 2, 3 and 4, in sevens. Those that are down have 5.
+test "guessed and listed draws both go by capacity" {
+  unit = each(1, Int.max_value() / 5)
+  capacities = Capacities(List.filled_by(32, at => unit * if at < 4 { 5 } else { 1 + at % 4 }))
+  var rng = random.new(1), counts = List.filled(4, 0)
+  for _ in 0..10_000 {
+    counts[(try draw_one_of_32(capacities, BitSet.new().complement(4), edit rng)) % 4] += 1
+  }
+
+  expect counts.map(count => (count + 125) / 250) == [4, 8, 12, 16]
 }
 
 test "only the groups in use are kept, however long the list is" {
@@ -26,11 +44,11 @@ fn tenths_among(positions: [Size]) -> List<Int> {
   ])
 
   var rng = random.new(1), counts = List.filled(5, 0)
-  for _ in 0..10_000 { counts[odds.draw_among(positions, edit rng)] += 1 }
+  for _ in 0..10_000 { counts[odds.draw_among(positions, at => at, edit rng)] += 1 }
   counts.map(count => (count + 500) / 1000)
 }
 
-test "a draw among some groups keeps their proportions, or is even if all have zero" {
+test "a draw among some groups keeps their proportions, or goes by weight if all have zero" {
   expect tenths_among([1, 2, 3]) == [0, 0, 8, 2, 0]
-  expect tenths_among([1, 4]) == [0, 5, 0, 0, 5]
+  expect tenths_among([1, 4]) == [0, 2, 0, 0, 8]
 }

@@ -60,7 +60,7 @@ test "a prepared outage keeps a redraw off a slow replica" {
   expect counts.keys().sorted() == ["b c d", "b c e"] and (try counts.get("b c d")) >= 2940
 }
 
-test "if all the groups that could result have zero, they're equally likely" {
+test "if all the groups that could result have zero, the faster stand-in is likelier" {
   // Tuning gives all the reads to a and b together, since the others are far too slow.
   pair = Rule.all_of(replicas(["a", "b"]))
   var setup = outage_setup(:all_of(replicas(five)), [])
@@ -70,7 +70,11 @@ test "if all the groups that could result have zero, they're equally likely" {
   plan = tune(setup)
   expect plan.groups(:read).all(group => (group.probability == 0) == group.members.has("c"))
 
-  counts = tally(plan, ["c", "d"], ["d"])
+  expect outcomes(plan, ["c", "d"], ["d"]) == ["a c"]
+
+  // With stand-ins that are equally fast, they're equally likely.
+  setup.replicas[4].capacity = 10.pow(18)
+  counts = tally(tune(setup), ["c", "d"], ["d"])
   expect counts.keys().sorted() == ["a c", "c e"] and 1400 < (try counts.get("a c")) < 1600
 }
 
