@@ -1,0 +1,40 @@
+// Weighted votes, in whatever order they're written.
+
+import quorum { Side, majority, tune }
+import random
+import ./votes { ballots, voting_setup }
+
+// The weights are from the fewest votes up.
+fn expect_in_any_order(weights: [Int], limit: Size?, group_count: Size, requests: Str) {
+  var rng = random.new(1), shuffled = ballots(weights)
+  rng.shuffle(edit shuffled)
+  var listings = Set<List<List<Text>>>()
+  for parts in [ballots(weights), ballots(weights).reversed(), shuffled] {
+    var setup = voting_setup(weights.size, majority(parts), majority(parts))
+    setup.max_group_size = limit
+    plan = tune(setup)
+    expect plan.report().max_requests().to_fixed(2) == requests
+    for side in Side.all {
+      listings.add(plan.groups(side).map(group => group.members).sorted())
+    }
+  }
+
+  expect listings.keys().map(groups => groups.size) == [group_count]
+}
+
+test "replicas whose votes never matter may come first" {
+  few = each(18, 24)
+  expect_in_any_order(List.filled(few, 1) + List.filled(3, few + 1), none, 3, "1500.00")
+}
+
+test "20 replicas with 1 to 20 votes are tuned in any order" {
+  expect_in_any_order(List.filled_by(20, i => i + 1), none, 30_166, "1981.13")
+}
+
+test "24 replicas with one vote and five with 20 are tuned in any order" {
+  expect_in_any_order(List.filled(24, 1) + List.filled(5, 20), none, 20_485, "1968.25")
+}
+
+test "a size limit leaves five groups of weighted votes, in any order" {
+  expect_in_any_order(List.filled(30, 2) + List.filled(5, 40), 5, 5, "1250.00")
+}
