@@ -2,14 +2,16 @@
 
 import quorum { Side, majority, tune }
 import random
-import ./votes { ballots, voting_setup }
+import ./votes { ballots, shuffled_ballots, voting_setup }
 
 // The weights are from the fewest votes up.
 fn expect_in_any_order(weights: [Int], limit: Size?, group_count: Size, requests: Str) {
-  var rng = random.new(1), shuffled = ballots(weights)
-  rng.shuffle(edit shuffled)
-  var listings = Set<List<List<Text>>>()
-  for parts in [ballots(weights), ballots(weights).reversed(), shuffled] {
+  var rng = random.new(1), listings = Set<List<List<Text>>>()
+  for parts in [
+    ballots(weights),
+    ballots(weights).reversed(),
+    shuffled_ballots(weights, edit rng),
+  ] {
     var setup = voting_setup(weights.size, majority(parts), majority(parts))
     setup.max_group_size = limit
     plan = tune(setup)
