@@ -17,6 +17,7 @@ None.
 9. A newly tuned plan can draw a read and a write in every outage that I named.
 10. If no member of the group that I drew is down, a redraw gives it back.
 11. A redraw never tunes, and changes nothing in the plan.
+12. Reordering a rule that only counts votes changes neither its groups nor whether I get them.
 
 ## Other rules
 - The size limit is the most members in a group, and is off by default. The length of the list is bounded by a separate option, `max_steps`.
@@ -43,6 +44,7 @@ None.
 - A name that isn't one of the replicas is refused, in a rule, an outage, a group to redraw or a list of those that are down. Names are compared exactly.
 - A replica that no rule names is allowed, and has no load.
 - A replica that's named twice in an `at_least` counts twice, which gives weighted votes.
+- A rule only counts votes if it's one `at_least`, `all_of` or `any_of` whose parts are all replicas, or has such a rule as its only part and needs it. Its groups are listed with the replicas that have the most votes first, and otherwise in the rule's order.
 - `all_of([])` and `at_least(0, …)` are met by any group, and `any_of([])` by none. They're only refused if that makes a whole side miss the other, or have no groups.
 - Capacities are whole numbers from 1 up.
 - Only the peak load is minimized. So if `read_share` is 0 or 1, the side with no traffic may have any valid probabilities.

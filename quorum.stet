@@ -122,7 +122,7 @@ fn Setup.menu(self, side: Side, roster: Roster, formula: Formula) -> Menu fails 
     :write => (@writes, 1.0 - @read_share)
   }
 
-  groups = list_minimal(formula, proof_only(roster.names.size), @max_group_size, @max_steps)
+  groups = list_minimal(formula, roster.names.size, @max_group_size, @max_steps)
   if groups.is_empty() {
     proof naming.listing_covers_names(roster, rule, formula, @max_group_size, groups)
     fail :no_groups(side)

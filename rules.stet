@@ -103,6 +103,6 @@ fn Rule.listing(self, max_group_size: Size?, max_steps: Size) -> (Roster, Formul
     fails Problem {
   roster = Roster(@names())
   formula = roster.formula_of(self)
-  sets = list_minimal(formula, proof_only(roster.names.size), max_group_size, max_steps)
+  sets = list_minimal(formula, roster.names.size, max_group_size, max_steps)
   (roster, formula, sets)
 }

@@ -7,6 +7,7 @@ import ./formula {
 }
 import ./findings { Found, are_distinct, has_same }
 import ./frugal { adds_frugal }
+import ./ranking { Ranking }
 import ./search { Budget, Goal, Passed, meets, meets_all, meets_none, mentions_in, work_left }
 import ./sizes { fewest_to_finish, fits, is_below, is_size_of, shares_only, size_below }
 
@@ -47,18 +48,16 @@ pub proof fn listing_covers(
 }
 
 // `width` is the number of replicas.
-pub fn list_minimal(
-  formula: Formula,
-  width: ProofOnly<Size>,
-  max_size: Size?,
-  max_steps: Size,
-) -> List<BitSet> fails Problem {
+pub fn list_minimal(formula: Formula, width: Size, max_size: Size?, max_steps: Size) -> List<BitSet>
+    fails Problem {
   claim if succeeds { is_listing(result, formula, width, max_size) }
   claim if fails { fails Problem.too_many_steps(_) }
 
+  if Ranking.of(formula, width) is some(votes) { return votes.minimal_groups(max_size, max_steps) }
+
   var named = BitSet.new(), repeated = BitSet.new()
   find_repeats(formula, edit named, edit repeated)
-  lister = Lister { formula, width, max_size, repeated }
+  lister = Lister { formula, width: proof_only(width), max_size, repeated }
   var found = Found {}, budget = Budget(max_steps)
   nobody = BitSet.new()
   proof sizes.none_has_no_size(nobody, width)
