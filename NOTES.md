@@ -20,6 +20,7 @@ None.
 12. Reordering a rule that only counts votes changes neither its groups nor whether I get them.
 
 ## Other rules
+- If both rules only count votes, the check for a miss always gives its answer, whatever `max_steps` is.
 - The size limit is the most members in a group, and is off by default. The length of the list is bounded by a separate option, `max_steps`.
 - A draw never goes over the size limit. If only larger groups are up, its failure offers one of them.
 - Two write groups needn't overlap. `find_miss(writes, writes)` checks it for a protocol that needs it.

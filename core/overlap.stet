@@ -5,7 +5,9 @@ import ../quorum { Problem }
 import ./formula {
   Formula, are_apart, count_met, holds, is_minimal_set, is_within, more_members_hold,
 }
+import ./knapsack { split_votes }
 import ./search { Budget, Goal, Passed, meets, meets_all, meets_none, work_left }
+import ./tally { Tally }
 
 // Returns such a pair of minimal groups, or none if there's no pair within `everyone`.
 pub fn find_apart(
@@ -25,6 +27,14 @@ pub fn find_apart(
   }
 
   if overlap_by_counting(first, second) { return none }
+  width = everyone.count()
+  if Tally.of(first, width) is some(votes) and Tally.of(second, width) is some(rival_votes) {
+    taken = try split_votes(votes, rival_votes)
+    free = taken.complement(width)
+    if not (first.is_met_by(taken) and second.is_met_by(free)) { panic("the split serves both") }
+    return (first.trim(taken), second.trim(free))
+  }
+
   var budget = Budget(max_steps)
   start = try Split.of(BitSet.new(), everyone, second)
   end = try start.extend(1, [first], [], :nothing, second, edit budget)

@@ -45,3 +45,5 @@ pub fn Tally.of(formula: Formula, width: Size) -> Tally? {
 
   Tally { need, voters }
 }
+
+pub fn Tally.total(self) -> Int { @voters.sum(voter => voter.votes) }

@@ -33,7 +33,7 @@ fn measure(title: Str, reads: Rule, writes: Rule, best_even_load: F64) {
 }
 
 fn main() {
-  // Where the writes are in reverse, the check for a miss has to search.
+  // Where the writes are in reverse, pairing the parts by position settles nothing.
   for count in [15, 23] {
     (reads, writes) = (majority(numbered(0, count)), majority(numbered(0, count).reversed()))
     measure("majorities of {count}", reads, writes, F64(count / 2 + 1) / F64(count))

@@ -20,7 +20,7 @@ test "a pair is found exactly when some split of the replicas serves both rules"
 
 test "counted groups overlap exactly when their sizes add up to more than the replicas" {
   (read_size, write_size) = (each(1..=6), each(1..=6))
-  writers = replicas(each(names, names.reversed()))  // In another order, it has to search.
+  writers = replicas(each(names, names.reversed()))  // Their parts needn't line up.
   found = find_miss(:at_least(read_size, replicas(names)), :at_least(write_size, writers))
   expect (found is none) == (read_size + write_size > 6)
 }
@@ -35,7 +35,8 @@ test "a rule that needs nobody misses everything" {
 }
 
 test "a search that runs out of steps doesn't pass the rules" {
-  (forward, backward) = (majority(replicas(names)), majority(replicas(names.reversed())))
+  parts = names.map(name => Rule.all_of([:replica(name)]))
+  (forward, backward) = (majority(parts), majority(parts.reversed()))
   expect find_miss(forward, backward, max_steps: 10) fails :too_many_steps(10)
 }
 
