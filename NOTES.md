@@ -1,7 +1,7 @@
 # Notes
 
 ## Open questions about the spec
-None.
+1. **May the order of votes still matter against a nested rule, where the votes have too many groups to list?** It never does if both sides only count votes, or if all the groups of the side that does can be listed. That leaves a nested rule on one side, and on the other, votes that only a size limit makes listable. Their overlap has to be searched for, and some orders reach the answer within `max_steps` where others don't. Ignoring the written order would refuse some setups that got a plan or a pair before, so today it's still tried. Nor is that search held to the 10 s of a refusal, since it tests the nested rule at every step.
 
 ## Rules that must always hold
 1. A group that I draw or redraw satisfies its rule.
@@ -20,7 +20,7 @@ None.
 12. Reordering a rule that only counts votes changes neither its groups nor whether I get them.
 
 ## Other rules
-- If both rules only count votes, the check for a miss always gives its answer, whatever `max_steps` is.
+- If both rules only count votes, the check for a miss always gives its answer, whatever `max_steps` is. If just one does, it gives its answer whenever all of that rule's groups, of any size, can be listed.
 - The size limit is the most members in a group, and is off by default. The length of the list is bounded by a separate option, `max_steps`.
 - A draw never goes over the size limit. If only larger groups are up, its failure offers one of them.
 - Two write groups needn't overlap. `find_miss(writes, writes)` checks it for a protocol that needs it.

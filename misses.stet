@@ -39,6 +39,22 @@ pub fn find_miss(reads: Rule, writes: Rule, max_steps: Size = default_max_steps)
   claim if succeeds and result is some(miss) { miss.is_allowed_by(reads, writes) }
   claim if succeeds and result is none { always_overlap(reads, writes) }
 
+  search_miss(reads, writes, max_steps) catch :too_many_steps(limit) {
+    // Votes whose groups can all be listed settle it in any order, if the search goes by those.
+    roster = Roster(writes.names())
+    votes =
+      Ranking.of(roster.formula_of(writes), roster.names.size) else fail :too_many_steps(limit)
+    votes.check_steps(none, max_steps)
+    swapped = try search_miss(writes, reads, max_steps)
+    Miss { read_group: swapped.write_group, write_group: swapped.read_group }
+  }
+}
+
+// Where it has to search, it goes through the read groups.
+fn search_miss(reads: Rule, writes: Rule, max_steps: Size) -> Miss? fails Problem {
+  claim if succeeds and result is some(miss) { miss.is_allowed_by(reads, writes) }
+  claim if succeeds and result is none { always_overlap(reads, writes) }
+
   roster = Roster(Rule.all_of([reads, writes]).names())
   read_formula = roster.formula_of(reads)
   write_formula = roster.formula_of(writes)

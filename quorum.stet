@@ -15,6 +15,7 @@ import ./core/naming
 import ./core/odds { Candidate, Odds, total_weight }
 import ./core/overlap { find_apart }
 import ./core/probability as exact
+import ./core/ranking { Ranking }
 import ./core/roster { Roster }
 import ./core/stand_ins { closest_groups }
 

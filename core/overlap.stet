@@ -6,6 +6,7 @@ import ./formula {
   Formula, are_apart, count_met, holds, is_minimal_set, is_within, more_members_hold,
 }
 import ./knapsack { split_votes }
+import ./ranking { Ranking }
 import ./search { Budget, Goal, Passed, meets, meets_all, meets_none, work_left }
 import ./tally { Tally }
 
@@ -35,9 +36,8 @@ pub fn find_apart(
     return (first.trim(taken), second.trim(free))
   }
 
-  var budget = Budget(max_steps)
   start = try Split.of(BitSet.new(), everyone, second)
-  end = try start.extend(1, [first], [], :nothing, second, edit budget)
+  end = try start.search(first, second, width, max_steps)
   (first.trim(end.taken), second.trim(end.free))
 }
 
@@ -130,6 +130,47 @@ fn Split.taking(self, number: Size, rival: Formula) -> Split? {
   taken.add(number)
   free.remove(number)
   Split.of(taken, free, rival)
+}
+
+// Takes a group of the formula, or returns none if each one leaves too few for the rival.
+fn Split.search(self, formula: Formula, rival: Formula, width: Size, max_steps: Size) -> Split?
+    fails Problem {
+  var budget = Budget(max_steps)
+  ranking =
+    Ranking.of(formula, width) else return @extend(1, [formula], [], :nothing, rival, edit budget)
+  @take_votes(ranking, 0, ranking.need, rival, edit budget) catch problem {
+    // Weighted votes may be written in an order that happens to rule out more groups early.
+    if not ranking.is_weighted() { fail problem }
+    budget = Budget(max_steps)
+    @extend(1, [formula], [], :nothing, rival, edit budget)
+  }
+}
+
+// Takes `need` more votes from the voters at `at` and after. It follows the branches that listing
+// them does, or fewer, so it can't run out of steps where that wouldn't.
+fn Split.take_votes(
+  self,
+  ranking: Ranking,
+  at: Size,
+  need: Int,
+  rival: Formula,
+  edit budget: Budget,
+) -> Split? fails Problem {
+  claim terminates
+  decreases ranking.voters.size - at
+
+  if not ranking.can_finish(at, need, ranking.voters.size) { return none }
+  budget.spend()
+  if need <= 0 { return copy self }
+  voter = ranking.voters[at]
+
+  // allow(deep-input): it goes one call deep for each replica of the caller's own rule.
+  if @taking(voter.number, rival) is some(next)
+      and next.take_votes(ranking, at + 1, need - voter.votes, rival, edit budget) is some(end) {
+    return end
+  }
+
+  @take_votes(ranking, at + 1, need, rival, edit budget)
 }
 
 // Takes more replicas, to meet `need` of the parts and then the later goals, last first. Returns

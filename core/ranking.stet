@@ -8,7 +8,7 @@ import ./search { Budget }
 import ./tally { Tally, Voter }
 
 // `totals[at]` is the votes of the voters before that position.
-pub type Ranking { need: Int, voters: List<Voter>, totals: List<Int> }
+pub type Ranking { pub readonly need: Int, pub readonly voters: List<Voter>, totals: List<Int> }
 
 // Returns none if the formula does more than count votes.
 pub fn Ranking.of(formula: Formula, width: Size) -> Ranking? {
@@ -19,8 +19,10 @@ pub fn Ranking.of(formula: Formula, width: Size) -> Ranking? {
   Ranking { need: tally.need, voters, totals }
 }
 
+pub fn Ranking.is_weighted(self) -> Bool { @voters.any(voter => voter.votes > 1) }
+
 // Whether `room` of the voters from this position on can have `need` votes.
-fn Ranking.can_finish(self, at: Size, need: Int, room: Size) -> Bool {
+pub fn Ranking.can_finish(self, at: Size, need: Int, room: Size) -> Bool {
   @totals[min(at + room, @voters.size)] - @totals[at] >= need
 }
 
@@ -34,6 +36,9 @@ pub fn Ranking.check_steps(self, max_size: Size?, max_steps: Size) fails Problem
 // Follows the branches that `collect` would. As in the general listing, each choice is a step and
 // each group is two, so a rule with one vote for each replica has the same limit in both.
 fn Ranking.spend_on(self, at: Size, need: Int, room: Size, edit budget: Budget) fails Problem {
+  claim terminates
+  decreases @voters.size - at
+
   if not @can_finish(at, need, room) { return }
   budget.spend()
   if need <= 0 { return budget.spend() }
@@ -60,8 +65,11 @@ fn Ranking.collect(
   room: Size,
   edit groups: List<BitSet>,
 ) {
+  claim terminates
+  decreases @voters.size - at
+
   if not @can_finish(at, need, room) { return }
-  if need <= 0 { return groups.push(taken) }
+  if need <= 0 { return groups.push(copy taken) }
   var more = copy taken
   more.add(@voters[at].number)
 

@@ -1,6 +1,6 @@
 // Weighted votes, in whatever order they're written.
 
-import quorum { Side, majority, tune }
+import quorum { Rule, Side, find_miss, majority, tune }
 import random
 import ./votes { ballots, shuffled_ballots, voting_setup }
 
@@ -39,4 +39,12 @@ test "24 replicas with one vote and five with 20 are tuned in any order" {
 
 test "a size limit leaves five groups of weighted votes, in any order" {
   expect_in_any_order(List.filled(30, 2) + List.filled(5, 40), 5, 5, "1250.00")
+}
+
+// Every read needs one of the first 20, and taking any of those leaves too few for a write.
+test "votes that can't be listed still pass a nested rule, if their written order settles it" {
+  reads: Rule = :at_least(41, ballots(List.filled(20, 1) + List.filled(20, 2)))
+  writes: Rule = :all_of([:all_of(ballots(List.filled(20, 1))), :replica("leader")])
+  expect reads.minimal_groups(max_steps: 1000) fails :too_many_steps(_)
+  expect find_miss(reads, writes, max_steps: 1000) is none
 }
