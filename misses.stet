@@ -55,7 +55,7 @@ fn search_miss(reads: Rule, writes: Rule, max_steps: Size) -> Miss? fails Proble
   claim if succeeds and result is some(miss) { miss.is_allowed_by(reads, writes) }
   claim if succeeds and result is none { always_overlap(reads, writes) }
 
-  roster = Roster(Rule.all_of([reads, writes]).names())
+  roster = Roster(reads.names()).including(writes.names())
   read_formula = roster.formula_of(reads)
   write_formula = roster.formula_of(writes)
   pair = find_apart(read_formula, write_formula, roster.everyone(), max_steps)

@@ -82,6 +82,7 @@ pub fn tune(setup: Setup) -> Plan fails Problem {
   read_formula = roster.formula_of(setup.reads)
   write_formula = roster.formula_of(setup.writes)
   setup.check_overlap()
+  setup.check_write_steps(read_formula, write_formula)
 
   reads = setup.menu(:read, roster, read_formula)
   writes = setup.menu(:write, roster, write_formula)
@@ -112,6 +113,18 @@ fn Setup.check_numbers(self) fails Problem {
   if not (0.0 <= @read_share <= 1.0) { fail :bad_read_share }
   for replica in @replicas {
     if replica.capacity < 1 or replica.capacity_for(:write) < 1 { fail :bad_capacity(replica.name) }
+  }
+}
+
+// Refuses votes with too many write groups before the read groups take any memory. If there are no
+// read groups, that's the refusal, so it's left for later.
+fn Setup.check_write_steps(self, reads: Formula, writes: Formula) fails Problem {
+  claim if fails { fails Problem.too_many_steps(_) }
+
+  read_votes = Ranking.of(reads, @replicas.size) else return
+  write_votes = Ranking.of(writes, @replicas.size) else return
+  if read_votes.can_finish(0, read_votes.need, @max_group_size else @replicas.size) {
+    write_votes.check_steps(@max_group_size, @max_steps)
   }
 }
 
