@@ -38,6 +38,9 @@ pub fn find_miss(reads: Rule, writes: Rule, max_steps: Size = default_max_steps)
     fails Problem {
   claim if succeeds and result is some(miss) { miss.is_allowed_by(reads, writes) }
   claim if succeeds and result is none { always_overlap(reads, writes) }
+  claim if fails problem {
+    problem is :too_many_steps(_) | :repeated_replica(_) | :unknown_replica(_)
+  }
 
   search_miss(reads, writes, max_steps) catch :too_many_steps(limit) {
     // Votes whose groups can all be listed settle it in any order, if the search goes by those.
@@ -54,6 +57,9 @@ pub fn find_miss(reads: Rule, writes: Rule, max_steps: Size = default_max_steps)
 fn search_miss(reads: Rule, writes: Rule, max_steps: Size) -> Miss? fails Problem {
   claim if succeeds and result is some(miss) { miss.is_allowed_by(reads, writes) }
   claim if succeeds and result is none { always_overlap(reads, writes) }
+  claim if fails problem {
+    problem is :too_many_steps(_) | :repeated_replica(_) | :unknown_replica(_)
+  }
 
   roster = Roster(reads.names()).including(writes.names())
   read_formula = roster.formula_of(reads)
@@ -87,6 +93,7 @@ fn Setup.check_overlap(self) fails Problem {
   claim if succeeds { always_overlap(@reads, @writes) }
   claim if fails Problem.groups_miss(miss) { miss.is_allowed_by(@reads, @writes) }
   claim never fails Problem.no_groups(_)
+  claim never fails Problem.unsurvivable(_, _)
   claim if @reads.minimal_groups(@max_group_size, @max_steps) returns groups {
     if any_misses(groups, @writes) { fails problem and problem.is_pair_or_bad_input() }
   }

@@ -65,6 +65,14 @@ fn distinct_outages(roster: Roster, outages: [List<Text>]) -> List<BitSet> fails
     }
   }
 
+  claim if succeeds {
+    every set in result {
+      every names: List<Text> {
+        if roster.spells(set, names) { outages.any(named => have_same_members(named, names)) }
+      }
+    }
+  }
+
   var sets = List<BitSet>(), seen = Set<List<Text>>()
   for at, outage in outages {
     invariant every names in seen {
@@ -144,6 +152,16 @@ fn Plan.side_stoppage(self, side: Side, down: BitSet) -> Stoppage? {
   }
 
   Stoppage { side, reason: @reason_for_no_group(side, names, down) }
+}
+
+fn Plan.prepare_all(self, outages: [BitSet]) -> List<Outage> {
+  claim every outage in result {
+    (every number: Int { outage.down.has(number) == outage.own.has(number) })
+      and (if outage.preparation is :tuned(tuning) { tuning.is_for(@reads, @writes) })
+      and @is_true_preparation(outage.preparation, @roster.names_of(outage.down))
+  }
+
+  outages.map(own => @prepare(own, BitSet.new()))
 }
 
 fn Plan.prepare(self, own: BitSet, retuned_for: BitSet) -> Outage {

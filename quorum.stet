@@ -92,14 +92,18 @@ pub fn tune(setup: Setup) -> Plan fails Problem {
   plan.check_survives(outages)
 
   // An empty outage isn't checked, and needn't be, since each side has a group.
-  prove plan.can_draw_both([]) by {
-    prove plan.can_draw(plan.roster.names_of(plan.reads.groups[0]), :read, [])
-    prove plan.can_draw(plan.roster.names_of(plan.writes.groups[0]), :write, [])
-  }
-
+  proof can_draw_with_all_up(plan)
   prove every outage in setup.outages { plan.can_draw_both(outage) }
-  plan.outages = outages.map(own => plan.prepare(own, BitSet.new()))
+  plan.outages = plan.prepare_all(outages)
   plan
+}
+
+proof fn can_draw_with_all_up(plan: Plan) {
+  require not plan.reads.groups.is_empty(), not plan.writes.groups.is_empty()
+  claim plan.can_draw_both([])
+
+  prove plan.can_draw(plan.roster.names_of(plan.reads.groups[0]), :read, [])
+  prove plan.can_draw(plan.roster.names_of(plan.writes.groups[0]), :write, [])
 }
 
 pub spec fn Setup.has_no_groups(self, side: Side) -> Bool {
@@ -130,6 +134,10 @@ fn Setup.check_write_steps(self, reads: Formula, writes: Formula) fails Problem 
 
 fn Setup.menu(self, side: Side, roster: Roster, formula: Formula) -> Menu fails Problem {
   proved require roster.translates(if side is :read { @reads } else { @writes }, formula)
+  claim if fails problem {
+    problem is :too_many_steps(_)
+      or problem is :no_groups(named) and named == side and @has_no_groups(side)
+  }
 
   (rule, share) = match side {
     :read => (@reads, @read_share)

@@ -2,11 +2,21 @@
 // It goes through numbers of votes and not through groups, so it needs no limit on its steps.
 
 import bitset { BitSet }
-import ./tally { Tally, Voter }
+import ./formula { are_apart }
+import ./tally { Tally, Voter, votes_of }
 
 // Returns a group that has enough of the first's votes, and leaves the rival enough of its own.
 pub fn split_votes(first: Tally, rival: Tally) -> BitSet? {
   require first.voters.size == rival.voters.size
+  claim every a: BitSet {
+    every b: BitSet {
+      if result is none and are_apart(a, b) {
+        votes_of(first.voters, a) < first.need or votes_of(rival.voters, b) < rival.need
+      }
+    }
+  } by {
+    shared_out(rival.voters, a, b)
+  }
 
   if first.need > first.total() or rival.need > rival.total() { return none }
   (need, spare) = (max(first.need, 0), rival.total() - max(rival.need, 0))
@@ -22,13 +32,43 @@ pub fn split_votes(first: Tally, rival: Tally) -> BitSet? {
 // A list of costs has, for each number of votes, the fewest that the rival loses to a group with at
 // least that many. Returns the costs when these voters may join the group too.
 fn costs_with(before: [Int], voters: [Voter], rivals: [Voter]) -> List<Int> {
+  require voters.size == rivals.size
+  claim result.size == before.size
+  claim if before.first() == 0 and are_same_replicas(voters, rivals) {
+    are_low_enough(result, voters, rivals)
+  }
+
   var costs = copy before
   for at, voter in voters {
+    invariant costs.size == before.size
+    invariant if before.first() == 0 and are_same_replicas(voters, rivals) {
+      are_low_enough(costs, voters[..at], rivals[..at])
+    }
+
     (votes, loss) = (voter.votes, rivals[at].votes)
     costs = List.filled_by(costs.size, need => min(costs[need], costs[max(need - votes, 0)] + loss))
   }
 
   costs
+}
+
+spec fn are_same_replicas(voters: [Voter], rivals: [Voter]) -> Bool {
+  voters.size == rivals.size and every at, voter in voters { voter.number == rivals[at].number }
+}
+
+// No group costs the rival less than the list says.
+spec fn are_low_enough(costs: [Int], voters: [Voter], rivals: [Voter]) -> Bool {
+  every group: BitSet {
+    every need, cost in costs {
+      if votes_of(voters, group) >= need { cost <= votes_of(rivals, group) }
+    }
+  }
+}
+
+proof fn shared_out(voters: [Voter], a: BitSet, b: BitSet) {
+  claim if are_apart(a, b) {
+    votes_of(voters, a) + votes_of(voters, b) <= voters.sum(voter => voter.votes)
+  }
 }
 
 // The group still needs `need` votes, and the rival can lose `spare` more.
@@ -37,6 +77,10 @@ type Choice { taken: BitSet, need: Int, spare: Int }
 // Takes each of these voters in turn, if the ones after it can then finish the group. `later` has
 // the costs for those that follow them all. Halving the list saves keeping costs for every voter.
 fn Choice.choose(edit self, voters: [Voter], rivals: [Voter], later: [Int]) {
+  proved require not voters.is_empty() or @need == 0
+  claim terminates
+  decreases voters.size
+
   if @need == 0 { return }
   if voters is [voter] {
     (need, spare) = (max(@need - voter.votes, 0), @spare - rivals[0].votes)
@@ -49,6 +93,8 @@ fn Choice.choose(edit self, voters: [Voter], rivals: [Voter], later: [Int]) {
   }
 
   half = voters.size / 2
+
+  // allow(deep-input): each call has half of the voters.
   @choose(voters[..half], rivals[..half], costs_with(later, voters[half..], rivals[half..]))
   @choose(voters[half..], rivals[half..], later)
 }

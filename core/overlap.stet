@@ -8,7 +8,7 @@ import ./formula {
 import ./knapsack { split_votes }
 import ./ranking { Ranking }
 import ./search { Budget, Goal, Passed, meets, meets_all, meets_none, work_left }
-import ./tally { Tally }
+import ./tally { Tally, votes_of }
 
 // Returns such a pair of minimal groups, or none if there's no pair within `everyone`.
 pub fn find_apart(
@@ -26,6 +26,8 @@ pub fn find_apart(
       if holds(first, a) { blocks(a, second, everyone) }
     }
   }
+
+  claim if fails { fails Problem.too_many_steps(_) }
 
   if overlap_by_counting(first, second) { return none }
   width = everyone.count()
@@ -135,6 +137,14 @@ fn Split.taking(self, number: Size, rival: Formula) -> Split? {
 // Takes a group of the formula, or returns none if each one leaves too few for the rival.
 fn Split.search(self, formula: Formula, rival: Formula, width: Size, max_steps: Size) -> Split?
     fails Problem {
+  proved require @leaves_room(rival)
+  claim if succeeds and result is some(end) { end.leaves_room(rival) and holds(formula, end.taken) }
+  claim if succeeds and result is none {
+    every group: BitSet {
+      if is_within(@taken, group) and holds(formula, group) { blocks(group, rival, @free) }
+    }
+  }
+
   var budget = Budget(max_steps)
   ranking =
     Ranking.of(formula, width) else return @extend(1, [formula], [], :nothing, rival, edit budget)
@@ -156,6 +166,20 @@ fn Split.take_votes(
   rival: Formula,
   edit budget: Budget,
 ) -> Split? fails Problem {
+  proved require @leaves_room(rival), at <= ranking.voters.size
+  claim if succeeds and result is some(end) {
+    end.leaves_room(rival)
+      and is_within(@taken, end.taken)
+      and votes_of(ranking.voters[at..], end.taken) >= need
+  }
+
+  claim if succeeds and result is none {
+    every group: BitSet {
+      if votes_of(ranking.voters[at..], group) >= need { blocks(group, rival, @free) }
+    }
+  }
+
+  claim if fails { fails Problem.too_many_steps(_) }
   claim terminates
   decreases ranking.voters.size - at
 
@@ -163,6 +187,7 @@ fn Split.take_votes(
   budget.spend()
   if need <= 0 { return copy self }
   voter = ranking.voters[at]
+  proof ranking.first_or_rest(at)
 
   // allow(deep-input): it goes one call deep for each replica of the caller's own rule.
   if @taking(voter.number, rival) is some(next)
