@@ -14,8 +14,6 @@ pub fn split_votes(first: Tally, rival: Tally) -> BitSet? {
         votes_of(first.voters, a) < first.need or votes_of(rival.voters, b) < rival.need
       }
     }
-  } by {
-    shared_out(rival.voters, a, b)
   }
 
   if first.need > first.total() or rival.need > rival.total() { return none }
@@ -40,7 +38,6 @@ fn costs_with(before: [Int], voters: [Voter], rivals: [Voter]) -> List<Int> {
 
   var costs = copy before
   for at, voter in voters {
-    invariant costs.size == before.size
     invariant if before.first() == 0 and are_same_replicas(voters, rivals) {
       are_low_enough(costs, voters[..at], rivals[..at])
     }
@@ -62,12 +59,6 @@ spec fn are_low_enough(costs: [Int], voters: [Voter], rivals: [Voter]) -> Bool {
     every need, cost in costs {
       if votes_of(voters, group) >= need { cost <= votes_of(rivals, group) }
     }
-  }
-}
-
-proof fn shared_out(voters: [Voter], a: BitSet, b: BitSet) {
-  claim if are_apart(a, b) {
-    votes_of(voters, a) + votes_of(voters, b) <= voters.sum(voter => voter.votes)
   }
 }
 

@@ -187,7 +187,6 @@ fn Split.take_votes(
   budget.spend()
   if need <= 0 { return copy self }
   voter = ranking.voters[at]
-  proof ranking.first_or_rest(at)
 
   // allow(deep-input): it goes one call deep for each replica of the caller's own rule.
   if @taking(voter.number, rival) is some(next)

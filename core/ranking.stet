@@ -25,7 +25,7 @@ pub type Ranking { pub readonly need: Int, pub readonly voters: List<Voter>, tot
     members_in(@voters, group) == size_below(group, @voters.size)
   }
 
-pub spec fn members_in(voters: [Voter], group: BitSet) -> Int {
+spec fn members_in(voters: [Voter], group: BitSet) -> Int {
   claim 0 <= result <= voters.size
 
   voters.sum(voter => Int(group.has(voter.number)))
@@ -48,13 +48,6 @@ pub fn Ranking.of(formula: Formula, width: Size) -> Ranking? {
     votes_of(voters, group) == votes_of(by_number, group)
       and members_in(voters, group) == size_below(group, width)
   } by {
-    permutation_sum(voters, by_number, voter => if group.has(voter.number) {
-      voter.votes
-    } else {
-      0
-    })
-
-    permutation_sum(voters, by_number, voter => Int(group.has(voter.number)))
     members_by_number(by_number, group, width)
   }
 
@@ -116,8 +109,6 @@ pub fn Ranking.minimal_groups(self, max_size: Size?, max_steps: Size) -> List<Bi
   @check_steps(max_size, max_steps)
   var groups = List<BitSet>()
   nobody = BitSet.new()
-  proof sizes.none_has_no_size(nobody, @voters.size)
-  proof no_votes(@voters, nobody)
   @collect(nobody, 0, @need, max_size else @voters.size, edit groups)
   groups
 }
@@ -131,7 +122,8 @@ spec fn Ranking.is_minimal(self, group: BitSet) -> Bool {
   }
 }
 
-// `taken` only has voters from before `at`. It's `need` votes short, and can spare none of them.
+// `taken` only has voters from before `at`. It's `need` votes short, and without any one of its
+// members it wouldn't have enough.
 spec fn Ranking.is_start(self, taken: BitSet, at: Int, need: Int) -> Bool {
   0 <= at <= @voters.size
     and votes_of(@voters, taken) + need == @need
@@ -189,7 +181,6 @@ fn Ranking.collect(
 
   var more = copy taken
   more.add(@voters[at].number)
-  proof @first_or_rest(at)
   proof @start_with_next(taken, more, at, need)
 
   // allow(deep-input): it goes one call deep for each replica of the caller's own rule.
@@ -197,21 +188,7 @@ fn Ranking.collect(
   @collect(taken, at + 1, need, room, edit groups)
 }
 
-// Any group either has the voter at this position or doesn't, and a search tries both.
-pub proof fn Ranking.first_or_rest(self, at: Size) {
-  require at < @voters.size
-  claim every group: BitSet {
-    votes_of(@voters[at..], group)
-      == votes_of(@voters[at + 1..], group)
-        + if group.has(@voters[at].number) { @voters[at].votes } else { 0 }
-  }
-
-  claim every group: BitSet {
-    members_in(@voters[at..], group)
-      == members_in(@voters[at + 1..], group) + Int(group.has(@voters[at].number))
-  }
-}
-
+// No `room` of the voters from `at` on have more votes than the first `room` of them.
 proof fn Ranking.first_have_most(self, at: Size, room: Size, group: BitSet) {
   require at <= @voters.size
   claim if members_in(@voters[at..], group) <= room {
@@ -221,12 +198,12 @@ proof fn Ranking.first_have_most(self, at: Size, room: Size, group: BitSet) {
   decreases @voters.size - at
 
   if at < @voters.size {
-    @first_or_rest(at)
     @first_have_most(at + 1, room, group)
     if room > 0 { @first_have_most(at + 1, room - 1, group) }
   }
 }
 
+// The next voter has no more votes than any that was taken, so it can't make one of those needless.
 proof fn Ranking.start_with_next(self, taken: BitSet, more: BitSet, at: Size, need: Int) {
   require @is_start(taken, at, need), at < @voters.size, need > 0
   require every number: Int {
@@ -236,55 +213,11 @@ proof fn Ranking.start_with_next(self, taken: BitSet, more: BitSet, at: Size, ne
   claim @is_start(taken, at + 1, need) and @is_start(more, at + 1, need - @voters[at].votes)
   claim not taken.has(@voters[at].number)
   claim members_in(@voters, more) == members_in(@voters, taken) + 1
-
-  prove not taken.has(@voters[at].number)
-
-  sum_differs_at(
-    @voters,
-    at,
-    voter => Int(more.has(voter.number)),
-    voter => Int(taken.has(voter.number)),
-  )
-  sum_differs_at(
-    @voters,
-    at,
-    voter => if more.has(voter.number) { voter.votes } else { 0 },
-    voter => if taken.has(voter.number) { voter.votes } else { 0 },
-  )
 }
 
 proof fn Ranking.enough_is_minimal(self, taken: BitSet, at: Size, need: Int) {
   require @is_start(taken, at, need), need <= 0
   claim @is_minimal(taken)
-
-  prove every smaller: BitSet {
-    every i in 0..at {
-      if is_within(smaller, taken)
-          and taken.has(@voters[i].number)
-          and not smaller.has(@voters[i].number) {
-        votes_of(@voters, smaller) < @need
-      }
-    }
-  } by {
-    fewer_votes(@voters, smaller, taken)
-  }
-}
-
-proof fn fewer_votes(voters: [Voter], small: BitSet, large: BitSet) {
-  require is_within(small, large)
-  claim votes_of(voters, small) <= votes_of(voters, large)
-  claim every voter in voters {
-    if large.has(voter.number) and not small.has(voter.number) {
-      votes_of(voters, small) + voter.votes <= votes_of(voters, large)
-    }
-  }
-
-  if not voters.is_empty() { fewer_votes(voters[..voters.size - 1], small, large) }
-}
-
-proof fn no_votes(voters: [Voter], nobody: BitSet) {
-  require every number: Int { not nobody.has(number) }
-  claim votes_of(voters, nobody) == 0
 }
 
 proof fn members_by_number(voters: [Voter], group: BitSet, width: Size) {

@@ -33,7 +33,6 @@ pub fn Tally.of(formula: Formula, width: Size) -> Tally? {
 
   var voters = List.filled_by(width, number => Voter { number, votes: 0, place: 0 })
   for at, part in parts {
-    invariant voters.size == width and every number, voter in voters { voter.number == number }
     invariant every group: BitSet {
       votes_of(voters, group) == parts[..at].count(each => holds(each, group))
     }
