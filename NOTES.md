@@ -17,8 +17,9 @@
 9. A newly tuned plan can draw a read and a write in every outage that I named.
 10. If no member of the group that I drew is down, a redraw gives it back.
 11. A redraw never tunes, and changes nothing in the plan.
-12. Reordering a rule that only counts votes changes neither its groups nor whether I get them.
-13. Where the rules only count the votes of up to a few thousand replicas, a refusal for too many steps comes within 10 s and 300 MB, with the default steps.
+12. Reordering a rule that only counts votes changes neither its groups nor whether I get them. The open question has the one exception.
+13. Where the rules only count the votes of up to a few thousand replicas, a refusal for too many steps comes within 10 s and 300 MB, with the default steps. The rules' own size counts, so that memory holds about a million votes a side.
+14. A program that uses any of the package's calls can be proved and released.
 
 ## Other rules
 - If both rules only count votes, the check for a miss always gives its answer, whatever `max_steps` is. If just one does, it gives its answer whenever all of that rule's groups, of any size, can be listed.
