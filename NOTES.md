@@ -1,8 +1,5 @@
 # Notes
 
-## Open questions about the spec
-1. **May the order of votes still matter against a nested rule, where the votes have too many groups to list?** It never does if both sides only count votes, or if all the groups of the side that does can be listed. That leaves a nested rule on one side, and on the other, votes that only a size limit makes listable. Their overlap has to be searched for, and some orders reach the answer within `max_steps` where others don't. Ignoring the written order would refuse some setups that got a plan or a pair before, so today it's still tried. Nor is that search held to the 10 s of a refusal, since it tests the nested rule at every step.
-
 ## Rules that must always hold
 1. A group that I draw or redraw satisfies its rule.
 2. A group that I draw or redraw has no member that I marked as down.
@@ -17,7 +14,7 @@
 9. A newly tuned plan can draw a read and a write in every outage that I named.
 10. If no member of the group that I drew is down, a redraw gives it back.
 11. A redraw never tunes, and changes nothing in the plan.
-12. Reordering a rule that only counts votes changes neither its groups nor whether I get them. The open question has the one exception.
+12. Reordering a rule that only counts votes changes neither its groups nor whether I get them, with one exception. Against a nested rule, the order of votes that are too many to list may still decide whether the check for a miss finishes.
 13. Where the rules only count the votes of up to a few thousand replicas, a refusal for too many steps comes within 10 s and 300 MB, with the default steps. The rules' own size counts, so that memory holds about a million votes a side.
 14. A program that uses any of the package's calls can be proved and released.
 
