@@ -1,4 +1,5 @@
-import ../tests/model { Sketch, all_groups, is_minimal, names }
+import ../tests/generated { Sketch }
+import ../tests/model { all_groups, is_minimal, names }
 
 test "a formula accepts the same groups as its rule" (sketch: Sketch) {
   roster = Roster(names)

@@ -2,7 +2,7 @@
 // too slow for a test. Each of them has too many groups for the search to reach its pair.
 
 import quorum { Miss, Problem, Replica, Rule, Setup, majority, replicas }
-import ../tests/systems { tree }
+import ../tests/fixtures { tree }
 
 fn numbered(prefix: Str, count: Size) -> List<Text> {
   List.filled_by(count, i => "{prefix}{i + 1}")

@@ -4,7 +4,9 @@
 import math
 import quorum { Plan, Setup, Side, tune }
 import random
-import ./model { Cluster, all_groups, is_near, names, slowest }
+import ./generated { Cluster }
+import ./model { all_groups, names, slowest }
+import ./readings { is_near }
 
 // Returns each listed group that's up, with its chance.
 fn chances(plan: Plan, setup: Setup, side: Side, down: [Text]) -> List<(List<Text>, F64)> {

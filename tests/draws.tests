@@ -3,7 +3,9 @@ import quorum {
 }
 import random
 import tasks
-import ./model { Cluster, all_groups, even_setup, is_minimal, names, numbered }
+import ./fixtures { even_setup, numbered }
+import ./generated { Cluster }
+import ./model { all_groups, is_minimal, names }
 
 test "whoever is down, a draw gives a usable group if there is one" (cluster: Cluster, seed: u8) {
   setup = cluster.setup()

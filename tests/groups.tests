@@ -1,5 +1,6 @@
 import quorum { Rule, majority, replicas }
-import ./model { Sketch, all_groups, is_minimal, names }
+import ./generated { Sketch }
+import ./model { all_groups, is_minimal, names }
 
 test "the list has each minimal group within the limit once, and no other" (sketch: Sketch) {
   rule = sketch.rule()

@@ -1,7 +1,7 @@
 // Setups that rounding error once spoiled.
 
 import quorum { Replica, Rule, Setup, replicas, tune }
-import ./model { even_setup, numbered }
+import ./fixtures { even_setup, numbered }
 
 fn reaches(setup: Setup, best: F64) -> Bool {
   report = tune(setup).report()

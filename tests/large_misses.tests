@@ -1,8 +1,10 @@
 // Rules that miss each other, but have too many groups for the search to reach a pair.
 
 import quorum { Miss, Replica, Rule, Setup, find_miss, majority, replicas, tune }
-import ./model { Sketch, even_setup, is_minimal_pair, names }
-import ./systems { dual, tree }
+import ./fixtures { even_setup, tree }
+import ./generated { Sketch }
+import ./model { is_minimal_pair, names }
+import ./systems { dual }
 
 // The steps are cut to keep these quick. test/misses.stet has the same rules with the default.
 fn limited(reads: Rule, writes: Rule, max_group_size: Size?) -> Setup {

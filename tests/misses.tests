@@ -1,5 +1,6 @@
 import quorum { Miss, Rule, find_miss, majority, replicas }
-import ./model { Sketch, all_groups, is_minimal, names }
+import ./generated { Sketch }
+import ./model { all_groups, is_minimal, names }
 
 test "a pair is found exactly when some split of the replicas serves both rules" (
   a: Sketch,

@@ -2,7 +2,9 @@
 
 import quorum { Plan, Setup, Side, Stoppage, tune }
 import random
-import ./model { Cluster, all_groups, group_of, is_near, listing, main_listing, names }
+import ./generated { Cluster }
+import ./model { all_groups, group_of, names }
+import ./readings { is_near, listing, main_listing }
 
 // A generated set of replicas, which tends to be small enough to survive.
 type Few { bits: u16 }

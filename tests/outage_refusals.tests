@@ -1,5 +1,5 @@
 import quorum { Miss, Problem, Replica, Rule, Setup, Side, Stoppage, majority, replicas, tune }
-import ./model { five, outage_setup, wheel }
+import ./fixtures { five, outage_setup, wheel }
 
 fn too_many_down(outage: [Text], side: Side) -> Problem {
   :unsurvivable(outage, Stoppage { side, reason: :too_many_down(side) })

@@ -1,7 +1,6 @@
 import quorum { majority, replicas, tune }
-import ./model {
-  five, listing, main_listing, majority_with_singles, outage_setup, requests, retuned_listing,
-}
+import ./fixtures { five, majority_with_singles, outage_setup }
+import ./readings { listing, main_listing, requests, retuned_listing }
 
 const seven: List<Text> = ["a", "b", "c", "d", "e", "f", "g"]
 

@@ -1,9 +1,7 @@
 import quorum { Setup, Side, majority, replicas, tune }
 import random
-import ./model {
-  five, listing, main_listing, one_slow_replica, outage_setup, requests, retuned_listing,
-  three_zones, zones,
-}
+import ./fixtures { five, one_slow_replica, outage_setup, three_zones, zones }
+import ./readings { listing, main_listing, requests, retuned_listing }
 
 test "outages leave the main probabilities alone" {
   plan = tune(one_slow_replica())

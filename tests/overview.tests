@@ -1,5 +1,6 @@
 import quorum { OutageEntry, Plan, Rule, Setup, Stoppage, majority, replicas, tune }
-import ./model { five, main_listing, majority_with_singles, one_slow_replica, outage_setup, wheel }
+import ./fixtures { five, majority_with_singles, one_slow_replica, outage_setup, wheel }
+import ./readings { main_listing }
 
 fn rounded_overview(plan: Plan) -> List<OutageEntry> {
   plan.overview().map(entry => match entry.outlook {

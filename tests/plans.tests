@@ -1,7 +1,9 @@
 import quorum {
   Group, Miss, Probability, Problem, Replica, Rule, Setup, Side, majority, replicas, tune,
 }
-import ./model { Cluster, all_groups, even_setup, is_minimal }
+import ./fixtures { even_setup }
+import ./generated { Cluster }
+import ./model { all_groups, is_minimal }
 
 test "a plan lists each side's minimal groups, with probabilities that add up to one" (
   cluster: Cluster,

@@ -3,7 +3,8 @@
 import math
 import quorum { Group, Plan, Setup, Side, outages_up_to, tune }
 import random
-import ./model { Cluster, all_groups, group_of, names, slowest }
+import ./generated { Cluster }
+import ./model { all_groups, group_of, names, slowest }
 
 // Returns a plan that's prepared for each single outage that it can survive.
 fn prepared_plan(cluster: Cluster) -> Plan {

@@ -1,6 +1,6 @@
 import quorum { Plan, Replica, Rule, Setup, Side, majority, replicas, tune }
 import random
-import ./model { five, one_slow_replica, outage_setup, three_zones, wheel }
+import ./fixtures { five, one_slow_replica, outage_setup, three_zones, wheel }
 
 fn majority_of(members: [Text]) -> Plan { tune(outage_setup(majority(replicas(members)), [])) }
 

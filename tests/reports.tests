@@ -1,6 +1,9 @@
 import quorum { Replica, Rule, Setup, majority, replicas, tune }
 import random
-import ./model { Cluster, even_setup, group_of, is_near, names, numbered }
+import ./fixtures { even_setup, numbered }
+import ./generated { Cluster }
+import ./model { group_of, names }
+import ./readings { is_near }
 import ./systems { is_best, random_setup }
 
 test "the loads follow from the listed probabilities, and reach the bound" (cluster: Cluster) {

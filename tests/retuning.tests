@@ -1,6 +1,9 @@
 import quorum { Rule, Side, majority, replicas, tune }
 import random
-import ./model { Cluster, even_setup, group_of, is_near, numbered }
+import ./fixtures { even_setup, numbered }
+import ./generated { Cluster }
+import ./model { group_of }
+import ./readings { is_near }
 
 test "retuning reaches the bound that the outage's report gave, and can be undone" (
   cluster: Cluster,

@@ -2,7 +2,8 @@
 
 import quorum { Plan, Setup, Side, majority, outages_up_to, replicas, tune }
 import random
-import ./model { five, is_near, outage_setup }
+import ./fixtures { five, outage_setup }
+import ./readings { is_near }
 
 fn majority_with(capacities: [Int]) -> Setup {
   var setup = outage_setup(majority(replicas(five)), [])

@@ -2,8 +2,11 @@
 
 import quorum { Replica, Rule, Setup, Side, find_miss, majority, replicas, tune }
 import random
-import ./model { Cluster, Sketch, all_groups, even_setup, is_minimal, is_near, names }
-import ./systems { dual, random_rule, tree }
+import ./fixtures { even_setup, tree }
+import ./generated { Cluster, Sketch }
+import ./model { all_groups, is_minimal, names }
+import ./readings { is_near }
+import ./systems { dual, random_rule }
 
 // Returns a part for each vote. The first weight is a's, the second is b's, and so on.
 fn votes(weights: [Size]) -> List<Rule> {

@@ -50,15 +50,6 @@ pub fn dual(rule: Rule) -> Rule {
   }
 }
 
-// A node is outvoted only by both of its subtrees. The nodes are numbered as in a heap.
-pub fn tree(node: Int, levels: Int) -> Rule {
-  root = Rule.replica("t{node}")
-  if levels <= 1 { return root }
-
-  // allow(may-not-terminate): each subtree has one level fewer.
-  :at_least(2, [root, tree(2 * node, levels - 1), tree(2 * node + 1, levels - 1)])
-}
-
 type Spread = equal | small | nearly_equal | two_tiers | three_tiers | powers_of_ten | anything
 
 fn Spread.capacity(self, digits: Int, edit rng: random.Rng) -> Int {

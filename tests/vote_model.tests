@@ -2,8 +2,10 @@
 
 import quorum { Problem, Rule, Setup, Side, find_miss, replicas, tune }
 import random
-import ./model { Sketch, all_groups, even_setup, is_minimal, is_minimal_pair, names }
-import ./systems { dual, tree }
+import ./fixtures { even_setup, tree }
+import ./generated { Sketch }
+import ./model { all_groups, is_minimal_pair, names }
+import ./systems { dual }
 
 // The numbers are folded into range. A few rules need no votes, or more than there are.
 data Election { weights: [u8; 6], most: u8, need: u8 }
