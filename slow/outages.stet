@@ -2,9 +2,10 @@
 // To compare its memory with that of no outages, pass `none`.
 
 import quorum { outages_up_to }
-import ../tests/five_zones { check_outages, zones }
+import ../tests/fixtures { five_zones }
+import ../tests/large_outages { check_outages }
 
 fn main() {
-  singles = outages_up_to(1, zones().flat_map(zone => zone))
-  check_outages(if Env.args().is_empty() { singles + zones() } else { [] })
+  singles = outages_up_to(1, five_zones.flat_map(zone => zone))
+  check_outages(if Env.args().is_empty() { singles + five_zones } else { [] })
 }

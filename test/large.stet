@@ -4,10 +4,7 @@
 
 import quorum { Replica, Rule, Setup, majority, replicas }
 import random
-
-fn numbered(from: Int, to: Int) -> List<Rule> {
-  replicas(List.filled_by(to - from, i => "n{from + i}"))
-}
+import ../tests/fixtures { ballots, five, majorities, numbered, zones }
 
 fn measure(title: Str, reads: Rule, writes: Rule, best_even_load: F64) {
   var rng = random.new(1)
@@ -35,29 +32,31 @@ fn measure(title: Str, reads: Rule, writes: Rule, best_even_load: F64) {
 fn main() {
   // Where the writes are in reverse, pairing the parts by position settles nothing.
   for count in [15, 23] {
-    (reads, writes) = (majority(numbered(0, count)), majority(numbered(0, count).reversed()))
+    parts = replicas(numbered(count))
+    (reads, writes) = (majority(parts), majority(parts.reversed()))
     measure("majorities of {count}", reads, writes, F64(count / 2 + 1) / F64(count))
   }
 
-  regions = majority(List.filled_by(5, i => majority(numbered(5 * i, 5 * i + 5))))
+  regions = majority(majorities(zones(five, 5)))
   measure("a majority of five majorities of five", regions, regions, 9.0 / 25.0)
 
-  joint: Rule = :all_of([majority(numbered(0, 13)), majority(numbered(3, 16))])
+  joint: Rule = :all_of(majorities([numbered(13), numbered(13, first: 3)]))
   measure("two majorities of 13 that share 10", joint, joint, 7.0 / 13.0)
 
-  votes = numbered(0, 15).flat_map(replica => List.filled(10, replica))
+  votes = ballots([10; 15])
   measure("15 replicas with 10 votes each", majority(votes), majority(votes.reversed()), 8.0 / 15.0)
 
-  rows = List.filled_by(30, row => Rule.all_of(numbered(30 * row, 30 * row + 30)))
+  rows = List.filled_by(30, row => Rule.all_of(replicas(numbered(30, first: 30 * row))))
   columns = List.filled_by(30, column => {
     Rule.all_of(List.filled_by(30, row => Rule.replica("n{30 * row + column}")))
   })
 
   measure("a grid of 30 by 30", :any_of(rows), :any_of(columns), 1.0 / 30.0)
 
-  (two, most) = (Rule.at_least(2, numbered(0, 300)), Rule.at_least(299, numbered(0, 300)))
+  many = replicas(numbered(300))
+  (two, most) = (Rule.at_least(2, many), Rule.at_least(299, many))
   measure("2 and 299 of 300", two, most, (0.8 * 2.0 + 0.2 * 299.0) / 300.0)
 
-  thousand = numbered(0, 1000)
+  thousand = replicas(numbered(1000))
   measure("one and all of 1,000", :any_of(thousand), :all_of(thousand), 0.8 / 1000.0 + 0.2)
 }

@@ -3,7 +3,7 @@
 
 import quorum { Rule, Setup, Side, majority }
 import random
-import ../tests/votes { ballots, shuffled_ballots, voting_setup }
+import ../tests/fixtures { ballots, numbered, shuffled_ballots, usual_setup }
 
 // Returns each side's groups, and the requests that they serve, or else says that there's a pair.
 fn outcome(setup: Setup) -> Text {
@@ -33,7 +33,7 @@ fn few_and_many(count: Size, edit rng: random.Rng) -> (Rule, Rule) {
 fn main() {
   for votes in [100_000, 50_000] {
     rule = majority(ballots([votes; 3]))
-    check(voting_setup(3, rule, rule), "n0+n1 n0+n2 n1+n2 / n0+n1 n0+n2 n1+n2: 1500")
+    check(usual_setup(rule, names: numbered(3)), "n0+n1 n0+n2 n1+n2 / n0+n1 n0+n2 n1+n2: 1500")
   }
 
   // Many votes get the same answer as few, on both sides or against a rule that's nested.
@@ -42,9 +42,9 @@ fn main() {
     count = Size(rng.between(2, 7))
     (reads, many_reads) = few_and_many(count, edit rng)
     (writes, many_writes) = few_and_many(count, edit rng)
-    expected = outcome(voting_setup(count, reads, writes))
-    check(voting_setup(count, many_reads, many_writes), expected)
-    check(voting_setup(count, many_reads, :all_of([writes, writes])), expected)
-    check(voting_setup(count, :all_of([reads, reads]), many_writes), expected)
+    expected = outcome(usual_setup(reads, writes, numbered(count)))
+    check(usual_setup(many_reads, many_writes, numbered(count)), expected)
+    check(usual_setup(many_reads, :all_of([writes, writes]), numbered(count)), expected)
+    check(usual_setup(:all_of([reads, reads]), many_writes, numbered(count)), expected)
   }
 }

@@ -1,18 +1,12 @@
 // Runs rules that miss each other through a built program, with the default `max_steps`, which is
 // too slow for a test. Each of them has too many groups for the search to reach its pair.
 
-import quorum { Miss, Problem, Replica, Rule, Setup, majority, replicas }
-import ../tests/fixtures { tree }
-
-fn numbered(prefix: Str, count: Size) -> List<Text> {
-  List.filled_by(count, i => "{prefix}{i + 1}")
-}
+import quorum { Miss, Problem, Rule, Setup, majority, replicas }
+import ../tests/fixtures { numbered, tree, usual_setup }
 
 // Prints the time, and panics if the rules get a plan or an untrue pair.
 fn refusal(reads: Rule, writes: Rule, max_group_size: Size?) -> Problem {
-  members = Rule.all_of([reads, writes]).names().map(name => Replica { name, capacity: 1000 })
-  setup = Setup { replicas: members, reads, writes, read_share: 0.9, max_group_size }
-
+  setup = usual_setup(reads, writes, max_group_size: max_group_size)
   start = Clock.monotonic()
   _ = quorum.tune(setup) catch problem {
     Console.print("refused in {Clock.monotonic() - start}: {problem}")
@@ -40,12 +34,12 @@ fn check_out_of_steps(problem: Problem) {
 }
 
 fn main() {
-  (whole, extras) = (tree(1, 6), numbered("x", 7))
+  (whole, extras) = (tree(1, 6), numbered(7, "x"))
   check_pair(refusal(:any_of([whole, :replica("t1")]), whole, 6), ["t1"])
   check_pair(refusal(:any_of([whole, :all_of(replicas(extras))]), whole, 6), extras)
   check_out_of_steps(refusal(:any_of([whole, :all_of(replicas(["t1"] + extras))]), whole, 6))
 
-  most = majority(replicas(numbered("n", 25)))
+  most = majority(replicas(numbered(25)))
   check_pair(refusal(:any_of([most, :replica("x")]), most, 1), ["x"])
   check_out_of_steps(refusal(:any_of([most, :replica("x")]), most, none))
 }

@@ -1,5 +1,6 @@
 // Prepares a few outages of a large rule in a built program. slow/outages.stet prepares all 40.
 
-import ../tests/five_zones { check_outages, zones }
+import ../tests/fixtures { five_zones }
+import ../tests/large_outages { check_outages }
 
-fn main() { check_outages([["z0n0"], ["z4n6"], zones()[2]]) }
+fn main() { check_outages([["a1"], ["e7"], five_zones[2]]) }

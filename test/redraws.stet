@@ -1,14 +1,13 @@
 // Redraws groups of large rules in a built program, prints the times, and fails if a redraw is
 // wrong.
 
-import quorum { Replica, Rule, Setup, majority, replicas }
+import quorum { Rule, majority, replicas }
 import random
-import ../tests/five_zones { zones }
+import ../tests/fixtures { five_zones, majorities, numbered, usual_setup }
 
 // Each of these rules has a stand-in for any one or two members that are down.
 fn measure(title: Str, rule: Rule) {
-  members = rule.names().map(name => Replica { name, capacity: 1000 })
-  plan = quorum.tune(Setup { replicas: members, reads: rule, writes: rule, read_share: 0.9 })
+  plan = quorum.tune(usual_setup(rule))
   var rng = random.new(1)
   for lost in 0..=2 {
     start = Clock.monotonic()
@@ -27,8 +26,8 @@ fn measure(title: Str, rule: Rule) {
 
 fn main() {
   for count in [9, 15, 23] {
-    measure("a majority of {count}", majority(replicas(List.filled_by(count, i => "n{i}"))))
+    measure("a majority of {count}", majority(replicas(numbered(count))))
   }
 
-  measure("five zones of seven", majority(zones().map(zone => majority(replicas(zone)))))
+  measure("five zones of seven", majority(majorities(five_zones)))
 }

@@ -4,7 +4,7 @@
 import quorum { Rule, Setup, majority }
 import random
 import unix { Process }
-import ../tests/votes { ballots, shuffled_ballots, voting_setup }
+import ../tests/fixtures { ballots, numbered, shuffled_ballots, usual_setup }
 
 fn check_refusal(title: Str, setup: Setup) {
   start = Clock.monotonic()
@@ -20,7 +20,7 @@ fn check_refusal(title: Str, setup: Setup) {
 }
 
 fn majority_setup(weights: [Int]) -> Setup {
-  voting_setup(weights.size, majority(ballots(weights)), majority(ballots(weights)))
+  usual_setup(majority(ballots(weights)), names: numbered(weights.size))
 }
 
 // Returns rules that overlap and have far too many groups, each in an order of its own.
@@ -45,10 +45,10 @@ fn random_setup(edit rng: random.Rng) -> Setup {
     }
   }
 
-  voting_setup(
-    count,
+  usual_setup(
     :at_least(read_need, shuffled_ballots(reads, edit rng)),
     :at_least(write_need, shuffled_ballots(writes, edit rng)),
+    numbered(count),
   )
 }
 
@@ -58,14 +58,17 @@ fn main() {
   }
 
   mixed: Rule = :at_least(201, ballots(List.filled_by(150, i => 1 + i % 3)))
-  check_refusal("201 of 300 votes", voting_setup(150, mixed, mixed))
+  check_refusal("201 of 300 votes", usual_setup(mixed, names: numbered(150)))
   for count in [24, 1001, 3001] {
     check_refusal("a majority of {count}", majority_setup(List.filled(count, 1)))
   }
 
   // The reads can be listed, and would take 800 MB, since the voters come after 3,000 others.
   last_24 = ballots(List.filled(3000, 0) + List.filled(24, 1))
-  check_refusal("the writes alone", voting_setup(3024, :at_least(14, last_24), majority(last_24)))
+  check_refusal(
+    "the writes alone",
+    usual_setup(:at_least(14, last_24), majority(last_24), numbered(3024)),
+  )
 
   var rng = random.new(1)
   for at in 0..20 {

@@ -1,4 +1,5 @@
 import quorum { Rule, majority, replicas }
+import ./fixtures { numbered }
 import ./generated { Sketch }
 import ./model { all_groups, is_minimal, names }
 
@@ -23,7 +24,7 @@ test "a replica that's in two majorities makes some of their unions needless" {
 }
 
 test "a branch whose groups are all over the limit isn't searched" {
-  crowd = majority(replicas(List.filled_by(101, i => "n{i}")))
+  crowd = majority(replicas(numbered(101)))
   rule: Rule = :any_of([crowd, :replica("leader")])
   expect rule.minimal_groups(max_group_size: 50, max_steps: 10) == [["leader"]]
   expect rule.minimal_groups(max_group_size: 51, max_steps: 500) fails :too_many_steps(500)

@@ -1,50 +1,50 @@
 // Rules that miss each other, but have too many groups for the search to reach a pair.
 
-import quorum { Miss, Replica, Rule, Setup, find_miss, majority, replicas, tune }
-import ./fixtures { even_setup, tree }
+import quorum { Miss, Rule, Setup, find_miss, majority, replicas, tune }
+import ./fixtures { even_setup, numbered, tree, usual_setup }
 import ./generated { Sketch }
 import ./model { is_minimal_pair, names }
 import ./systems { dual }
 
 // The steps are cut to keep these quick. test/misses.stet has the same rules with the default.
-fn limited(reads: Rule, writes: Rule, max_group_size: Size?) -> Setup {
-  members = Rule.all_of([reads, writes]).names().map(name => Replica { name, capacity: 1000 })
-  Setup { replicas: members, reads, writes, read_share: 0.9, max_group_size, max_steps: 10_000 }
-}
+const few_steps = 10_000
 
-const extras: List<Text> = ["x1", "x2", "x3", "x4", "x5", "x6", "x7"]
+const extras: List<Text> = numbered(7, "x")
 
 test "reads that may go to a tree's root alone are refused with a pair, in either order" {
   parts: List<Rule> = [tree(1, 6), :replica("t1")]
-  setup = limited(:any_of(each(parts, parts.reversed())), tree(1, 6), 6)
+  reads: Rule = :any_of(each(parts, parts.reversed()))
+  setup = usual_setup(reads, tree(1, 6), max_group_size: 6, max_steps: few_steps)
   expect tune(setup) fails :groups_miss(miss)
     and is_minimal_pair(miss, setup)
     and miss.read_group == ["t1"]
 }
 
 test "a listed write group is paired with a read group that's over the limit" {
-  setup = limited(:any_of([tree(1, 6), :all_of(replicas(extras))]), tree(1, 6), 6)
+  reads: Rule = :any_of([tree(1, 6), :all_of(replicas(extras))])
+  setup = usual_setup(reads, tree(1, 6), max_group_size: 6, max_steps: few_steps)
   expect tune(setup) fails :groups_miss(miss)
     and is_minimal_pair(miss, setup)
     and miss.read_group == extras
 }
 
 test "a listed read group is paired with a side that has no group within the limit" {
-  most = majority(replicas(List.filled_by(25, i => "n{i + 1}")))
-  setup = limited(:any_of([most, :replica("x")]), most, 1)
+  most = majority(replicas(numbered(25)))
+  setup = usual_setup(:any_of([most, :replica("x")]), most, max_group_size: 1, max_steps: few_steps)
   expect tune(setup) fails :groups_miss(miss)
     and is_minimal_pair(miss, setup)
     and miss.read_group == ["x"]
     and miss.write_group.size == 13
 
   // With no limit, neither side can be listed.
-  expect tune(Setup { ..setup, max_group_size: none }) fails :too_many_steps(10_000)
+  expect tune(Setup { ..setup, max_group_size: none }) fails :too_many_steps(few_steps)
 }
 
 test "a listed write group is paired with a side that can't be listed" {
-  crowd = replicas(List.filled_by(25, i => "n{i + 1}"))
+  crowd = replicas(numbered(25))
   reads: Rule = :any_of([:all_of([majority(crowd), :replica("y")]), :replica("x")])
-  setup = limited(reads, :any_of([:at_least(15, crowd), :replica("y")]), 14)
+  writes: Rule = :any_of([:at_least(15, crowd), :replica("y")])
+  setup = usual_setup(reads, writes, max_group_size: 14, max_steps: few_steps)
   expect reads.minimal_groups(14, setup.max_steps) fails :too_many_steps(_)
   expect tune(setup) fails :groups_miss(miss)
     and miss == Miss { read_group: ["x"], write_group: ["y"] }
@@ -52,7 +52,8 @@ test "a listed write group is paired with a side that can't be listed" {
 
 test "there's no plan when only groups over the limit miss each other" {
   reads: Rule = :any_of([tree(1, 6), :all_of(replicas(["t1"] + extras))])
-  expect tune(limited(reads, tree(1, 6), 6)) fails :too_many_steps(10_000)
+  setup = usual_setup(reads, tree(1, 6), max_group_size: 6, max_steps: few_steps)
+  expect tune(setup) fails :too_many_steps(few_steps)
 }
 
 // Returns the least `max_steps` with which the rule can be listed.

@@ -1,12 +1,12 @@
 import quorum { Miss, Problem, Replica, Rule, Setup, Side, Stoppage, majority, replicas, tune }
-import ./fixtures { five, outage_setup, wheel }
+import ./fixtures { five, usual_setup, wheel }
 
 fn too_many_down(outage: [Text], side: Side) -> Problem {
   :unsurvivable(outage, Stoppage { side, reason: :too_many_down(side) })
 }
 
 test "the first outage that can't be survived is refused, in the order of the replicas" {
-  setup = outage_setup(majority(replicas(five)), [["a"], ["c", "b", "a"], ["c", "d", "e"]])
+  setup = usual_setup(majority(replicas(five)), outages: [["a"], ["c", "b", "a"], ["c", "d", "e"]])
   expect tune(setup) fails problem and problem == too_many_down(["a", "b", "c"], :read)
   expect tune(Setup { ..setup, replicas: setup.replicas.reversed() }) fails problem
     and problem == too_many_down(["c", "b", "a"], :read)
@@ -16,12 +16,12 @@ test "the first outage that can't be survived is refused, in the order of the re
 
 test "an unknown name is refused, even after an outage that can't be survived" {
   rule = majority(replicas(five))
-  expect tune(outage_setup(rule, [["z"]])) fails :unknown_replica("z")
-  expect tune(outage_setup(rule, [five, ["a", "z"]])) fails :unknown_replica("z")
+  expect tune(usual_setup(rule, outages: [["z"]])) fails :unknown_replica("z")
+  expect tune(usual_setup(rule, outages: [five, ["a", "z"]])) fails :unknown_replica("z")
 }
 
 test "an outage that leaves only groups over the size limit is refused with one" {
-  setup = outage_setup(wheel(), [["b"], ["a"]])
+  setup = usual_setup(wheel(), outages: [["b"], ["a"]])
   stoppage = Stoppage { side: :read, reason: :over_size_limit(["b", "c", "d"]) }
   expect tune(Setup { ..setup, max_group_size: 2 }) fails problem
     and problem == :unsurvivable(["a"], stoppage)
@@ -29,15 +29,14 @@ test "an outage that leaves only groups over the size limit is refused with one"
 }
 
 test "the reads are blamed first, even if only the size limit stops them" {
-  setup = Setup { ..outage_setup(wheel(), [["a"]]), max_group_size: 2 }
+  setup = usual_setup(wheel(), max_group_size: 2, outages: [["a"]])
   writes: Rule = :all_of(replicas(["a", "b"]))
   expect tune(Setup { ..setup, writes }) fails :unsurvivable(_, stoppage)
     and stoppage == Stoppage { side: :read, reason: :over_size_limit(["b", "c", "d"]) }
 }
 
 fn read_any_of_three(writes: [Text]) -> Setup {
-  setup = outage_setup(:any_of(replicas(["a", "b", "c"])), [["b"]])
-  Setup { ..setup, writes: :all_of(replicas(writes)) }
+  usual_setup(:any_of(replicas(["a", "b", "c"])), Rule.all_of(replicas(writes)), outages: [["b"]])
 }
 
 test "an outage that only stops the writes is refused for them" {

@@ -1,5 +1,5 @@
 import quorum { majority, replicas, tune }
-import ./fixtures { five, majority_with_singles, outage_setup }
+import ./fixtures { five, majority_with_singles, usual_setup }
 import ./readings { listing, main_listing, requests, retuned_listing }
 
 const seven: List<Text> = ["a", "b", "c", "d", "e", "f", "g"]
@@ -20,7 +20,7 @@ test "after a retune, an outage only fits while the replicas that it was for are
 }
 
 test "a replica that's both in an outage and retuned for counts once toward its size" {
-  setup = outage_setup(majority(replicas(seven)), [["c"], ["a", "b"]])
+  setup = usual_setup(majority(replicas(seven)), outages: [["c"], ["a", "b"]])
   var plan = tune(setup)
   expect listing(plan, ["a", "b", "c"]) == retuned_listing(setup, ["a", "b"])
   plan.retune(["a"])
@@ -28,7 +28,7 @@ test "a replica that's both in an outage and retuned for counts once toward its 
 }
 
 test "an outage that can no longer be survived never fits, and doesn't stop the retune" {
-  setup = outage_setup(majority(replicas(five)), [["b", "c"], ["d"]])
+  setup = usual_setup(majority(replicas(five)), outages: [["b", "c"], ["d"]])
   var plan = tune(setup)
   plan.retune(["a"])
   expect listing(plan, ["a", "b", "c"]) == main_listing(plan)

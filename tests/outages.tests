@@ -1,6 +1,6 @@
 import quorum { Setup, Side, majority, replicas, tune }
 import random
-import ./fixtures { five, one_slow_replica, outage_setup, three_zones, zones }
+import ./fixtures { five, one_slow_replica, three_zone_setup, three_zones, usual_setup }
 import ./readings { listing, main_listing, requests, retuned_listing }
 
 test "outages leave the main probabilities alone" {
@@ -31,18 +31,18 @@ test "draws follow a prepared outage's probabilities" {
 }
 
 test "both a replica and a zone can be prepared for" {
-  plan = tune(three_zones())
+  plan = tune(three_zone_setup())
   expect requests(plan, []) == 2250.0
-  for zone in zones {
+  for zone in three_zones {
     expect requests(plan, zone) == 1500.0
     expect zone.all(name => requests(plan, [name]) == 2000.0)
   }
 }
 
 test "the largest outage that fits is used, and its groups that are down are left out" {
-  plan = tune(three_zones())
+  plan = tune(three_zone_setup())
   down: List<Text> = ["e1", "e2", "e3", "w1"]
-  expect listing(plan, down) == retuned_listing(three_zones(), zones[0])
+  expect listing(plan, down) == retuned_listing(three_zone_setup(), three_zones[0])
   expect requests(plan, down) == 1000.0
 
   var rng = random.new(1)
@@ -50,20 +50,20 @@ test "the largest outage that fits is used, and its groups that are down are lef
     for _ in 0..100 {
       group = plan.draw(side, down, edit rng)
       expect group.size == 4 and group[..2] == ["w2", "w3"]
-      expect group[2..].all(name => zones[2].has(name))
+      expect group[2..].all(name => three_zones[2].has(name))
     }
   }
 }
 
 test "of two outages of the same size, the first in the setup is used" {
-  setup = three_zones()
+  setup = three_zone_setup()
   expect listing(tune(setup), ["w1", "e2"]) == retuned_listing(setup, ["e2"])
   expect listing(tune(Setup { ..setup, outages: setup.outages.reversed() }), ["w1", "e2"])
     == retuned_listing(setup, ["w1"])
 }
 
 test "an outage only fits when all of it is down, and a repeated name doesn't make it larger" {
-  setup = outage_setup(majority(replicas(five)), [["d"], ["b", "a", "b"], [], ["c", "c"]])
+  setup = usual_setup(majority(replicas(five)), outages: [["d"], ["b", "a", "b"], [], ["c", "c"]])
   plan = tune(setup)
   expect listing(plan, ["a", "a"]) == main_listing(plan)
   expect listing(plan, ["a", "b"]) == retuned_listing(setup, ["a", "b"])

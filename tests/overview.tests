@@ -1,5 +1,5 @@
 import quorum { OutageEntry, Plan, Rule, Setup, Stoppage, majority, replicas, tune }
-import ./fixtures { five, majority_with_singles, one_slow_replica, outage_setup, wheel }
+import ./fixtures { five, majority_with_singles, one_slow_replica, usual_setup, wheel }
 import ./readings { main_listing }
 
 fn rounded_overview(plan: Plan) -> List<OutageEntry> {
@@ -24,12 +24,13 @@ test "the overview gives the requests that fit in each outage" {
 }
 
 test "outages with the same replicas have one entry, at the first's place, and an empty one none" {
-  plan = tune(outage_setup(majority(replicas(five)), [["b", "a", "b"], [], ["c"], ["a", "b"]]))
+  plan =
+    tune(usual_setup(majority(replicas(five)), outages: [["b", "a", "b"], [], ["c"], ["a", "b"]]))
   expect rounded_overview(plan) == [serves(["a", "b"], 1000.0), serves(["c"], 1333.0)]
 }
 
 test "with no size limit, an outage can be served by a large group" {
-  plan = tune(outage_setup(wheel(), [["b"], ["a"]]))
+  plan = tune(usual_setup(wheel(), outages: [["b"], ["a"]]))
   expect rounded_overview(plan) == each_serves(["b", "a"], 1000.0)
 }
 
@@ -61,7 +62,7 @@ fn any_group_of(groups: [List<Text>]) -> Rule {
 
 test "an outage can be set aside for the writes" {
   writes = any_group_of([["a", "b", "c"], ["b", "c", "d"]])
-  var plan = tune(Setup { ..outage_setup(majority(replicas(five)), [["a"]]), writes })
+  var plan = tune(Setup { ..usual_setup(majority(replicas(five)), outages: [["a"]]), writes })
   plan.retune(["d"])
   expect plan.overview()[0].outlook
     == :set_aside(Stoppage { side: :write, reason: :too_many_down(:write) })
@@ -69,7 +70,7 @@ test "an outage can be set aside for the writes" {
 
 test "an outage can be set aside for the size limit" {
   rule = any_group_of([["a", "b"], ["a", "c"], ["a", "d", "e"]])
-  var plan = tune(Setup { ..outage_setup(rule, [["b"]]), max_group_size: 2 })
+  var plan = tune(usual_setup(rule, max_group_size: 2, outages: [["b"]]))
   plan.retune(["c"])
   expect plan.overview()[0].outlook
     == :set_aside(Stoppage { side: :read, reason: :over_size_limit(["a", "d", "e"]) })

@@ -1,7 +1,7 @@
 import quorum {
   Group, Miss, Probability, Problem, Replica, Rule, Setup, Side, majority, replicas, tune,
 }
-import ./fixtures { even_setup }
+import ./fixtures { even_setup, numbered }
 import ./generated { Cluster }
 import ./model { all_groups, is_minimal }
 
@@ -78,6 +78,6 @@ test "bad replicas are refused" {
 }
 
 test "rules with too many groups are refused" {
-  rule = majority(replicas(List.filled_by(101, i => "n{i}")))
+  rule = majority(replicas(numbered(101)))
   expect tune(Setup { ..even_setup(rule, rule), max_steps: 1000 }) fails :too_many_steps(1000)
 }

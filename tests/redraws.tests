@@ -1,11 +1,11 @@
 import quorum { Plan, Replica, Rule, Setup, Side, majority, replicas, tune }
 import random
-import ./fixtures { five, one_slow_replica, outage_setup, three_zones, wheel }
+import ./fixtures { five, one_slow_replica, three_zone_setup, usual_setup, wheel }
 
-fn majority_of(members: [Text]) -> Plan { tune(outage_setup(majority(replicas(members)), [])) }
+fn majority_of(members: [Text]) -> Plan { tune(usual_setup(majority(replicas(members)))) }
 
 fn zones_plan(max_group_size: Size? = none) -> Plan {
-  tune(Setup { ..three_zones(), outages: [], max_group_size })
+  tune(Setup { ..three_zone_setup(), outages: [], max_group_size })
 }
 
 // Returns how often each group comes back in 3,000 redraws, by its names with spaces between.
@@ -47,7 +47,7 @@ test "a stand-in comes from the zone that needs it" {
 }
 
 test "the groups that could result keep their proportions" {
-  var setup = outage_setup(:all_of(replicas(["a", "b", "c"])), [])
+  var setup = usual_setup(:all_of(replicas(["a", "b", "c"])))
   setup.reads = :any_of(replicas(["a", "b", "c"]))
   setup.read_share = 1.0
   setup.replicas[1].capacity = 2000
@@ -63,7 +63,7 @@ test "a prepared outage keeps a redraw off a slow replica" {
 test "if all the groups that could result have zero, the faster stand-in is likelier" {
   // Tuning gives all the reads to a and b together, since the others are far too slow.
   pair = Rule.all_of(replicas(["a", "b"]))
-  var setup = outage_setup(:all_of(replicas(five)), [])
+  var setup = usual_setup(:all_of(replicas(five)))
   setup.reads = :any_of([pair, :all_of([:replica("c"), :any_of(replicas(["a", "d", "e"]))])])
   setup.read_share = 1.0
   for edit replica in setup.replicas[..2] { replica.capacity = 10.pow(18) }
@@ -92,11 +92,11 @@ test "a redraw fails as a draw does if too many are down, and refuses an unknown
 test "where one stand-in each is no quorum, a redraw takes the fewest that make one" {
   found = outcomes(zones_plan(), ["e1", "e2", "w1", "w2"], ["e1", "e3", "n2"])
   expect found == ["e2 w1 w2 n1 n3"]
-  expect outcomes(tune(outage_setup(wheel(), [])), ["a", "b"], ["a"]) == ["b c d"]
+  expect outcomes(tune(usual_setup(wheel())), ["a", "b"], ["a"]) == ["b c d"]
 }
 
 test "a member that's no longer needed stays, unless the size limit has no room for it" {
-  expect outcomes(tune(outage_setup(wheel(), [])), ["b", "c", "d"], ["d"]) == ["a b c"]
+  expect outcomes(tune(usual_setup(wheel())), ["b", "c", "d"], ["d"]) == ["a b c"]
 
   group: List<Text> = ["e1", "e2", "w1", "w2"]
   down: List<Text> = ["e1", "e3", "n2"]
@@ -105,7 +105,7 @@ test "a member that's no longer needed stays, unless the size limit has no room 
 }
 
 test "no stand-in is added that the rule has no use for" {
-  var setup = outage_setup(wheel(), [])
+  var setup = usual_setup(wheel())
   setup.replicas.push(Replica { name: "e" })
   expect outcomes(tune(setup), ["b", "c", "d"], ["c", "d"]) == ["a b"]
 }
@@ -123,7 +123,7 @@ test "a group that never satisfied the rule is completed" {
 }
 
 test "a group over the size limit is offered, and can then be kept" {
-  plan = tune(Setup { ..outage_setup(wheel(), []), max_group_size: 2 })
+  plan = tune(usual_setup(wheel(), max_group_size: 2))
   var rng = random.new(1)
   expect plan.redraw(:read, ["a", "b"], ["a"], edit rng) fails :over_size_limit(offered)
     and offered == ["b", "c", "d"]

@@ -1,6 +1,6 @@
 import quorum { Replica, Rule, Setup, majority, replicas, tune }
 import random
-import ./fixtures { even_setup, numbered }
+import ./fixtures { even_setup, numbered, usual_setup }
 import ./generated { Cluster }
 import ./model { group_of, names }
 import ./readings { is_near }
@@ -63,8 +63,7 @@ test "majorities have their known load" {
 // Each side has 6,435 groups, and all of the first 3,432 have the first replica.
 test "majorities of 15 serve 1,875 requests if each replica serves 1,000" {
   rule = majority(replicas(numbered(15)))
-  members = numbered(15).map(name => Replica { name, capacity: 1000 })
-  expect has_best_load(Setup { ..even_setup(rule, rule), replicas: members }, 1.0 / 1875.0)
+  expect has_best_load(Setup { ..usual_setup(rule), read_share: 0.5 }, 1.0 / 1875.0)
 }
 
 test "nested rules over 8 to 16 replicas reach the load that a formula gives" (seed: u32) {

@@ -2,11 +2,11 @@
 
 import quorum { Plan, Setup, Side, majority, outages_up_to, replicas, tune }
 import random
-import ./fixtures { five, outage_setup }
+import ./fixtures { five, usual_setup }
 import ./readings { is_near }
 
 fn majority_with(capacities: [Int]) -> Setup {
-  var setup = outage_setup(majority(replicas(five)), [])
+  var setup = usual_setup(majority(replicas(five)))
   for at, capacity in capacities { setup.replicas[at].capacity = capacity }
   setup
 }
@@ -61,7 +61,7 @@ test "a redraw goes by each group's slowest stand-in" {
 
 test "a redraw in a prepared outage seldom takes a slow replica" {
   nine = five + ["f", "g", "h", "i"]
-  var setup = outage_setup(majority(replicas(nine)), outages_up_to(1, nine))
+  var setup = usual_setup(majority(replicas(nine)), outages: outages_up_to(1, nine))
   setup.replicas[8].capacity = 10
   plan = tune(setup)
   var rng = random.new(1), slow = 0

@@ -1,33 +1,26 @@
 // Rules with few groups, which mustn't be refused for taking too many steps.
 
-import quorum { Replica, Rule, Setup, Side, find_miss, majority, replicas, tune }
+import quorum { Rule, Setup, Side, find_miss, majority, replicas, tune }
 import random
-import ./fixtures { even_setup, tree }
+import ./fixtures { ballots, even_setup, numbered, tree, usual_setup }
 import ./generated { Cluster, Sketch }
-import ./model { all_groups, is_minimal, names }
+import ./model { all_groups, is_minimal }
 import ./readings { is_near }
 import ./systems { dual, random_rule }
 
-// Returns a part for each vote. The first weight is a's, the second is b's, and so on.
-fn votes(weights: [Size]) -> List<Rule> {
-  var parts = List<Rule>()
-  for at, weight in weights { parts += List.filled(weight, Rule.replica(names[at])) }
-  parts
-}
-
 test "five replicas with 10 to 50 votes each are tuned" {
-  rule = majority(votes([10, 20, 30, 40, 50]))
+  rule = majority(ballots([10, 20, 30, 40, 50]))
   plan = tune(even_setup(rule, rule))
-  expect plan.groups(:write).map(group => group.members.join("")).sorted()
-    == ["abe", "acd", "bcd", "ce", "de"]
+  expect plan.groups(:write).map(group => group.members.join(" ")).sorted()
+    == ["n0 n1 n4", "n0 n2 n3", "n1 n2 n3", "n2 n4", "n3 n4"]
 
   // With prices of 1, 1, 2, 2 and 3, each of those groups costs five of the nine.
   expect is_near(plan.report().peak_load, 5.0 / 9.0)
 }
 
 test "the pair that misses is found among many votes" {
-  reads: Rule = :any_of([majority(votes([30, 30, 30, 30, 30])), :replica("f")])
-  miss = try find_miss(reads, majority(replicas(names[..5])), max_steps: 100_000)
+  reads: Rule = :any_of([majority(ballots([30, 30, 30, 30, 30])), :replica("f")])
+  miss = try find_miss(reads, majority(replicas(numbered(5))), max_steps: 100_000)
   expect miss.read_group == ["f"] and miss.write_group.size == 3
 }
 
@@ -75,10 +68,7 @@ test "however often a rule repeats itself, a search needs no more steps than try
 // It has four billion groups. Those of six are the 32 paths from the root to a leaf, and the 16
 // paths that stop short of a leaf's parent and take both its leaves.
 test "a size limit makes a tree of 63 replicas small enough to tune" {
-  rule = tree(1, 6)
-  members = rule.names().map(name => Replica { name, capacity: 1000 })
-  setup = Setup { replicas: members, reads: rule, writes: rule, read_share: 0.9, max_group_size: 6 }
-  plan = tune(setup)
+  plan = tune(usual_setup(tree(1, 6), max_group_size: 6))
   expect plan.groups(:read).size == 48 and plan.groups(:write).size == 48
   expect is_near(plan.report().max_requests(), 1000.0)
 }
@@ -90,11 +80,11 @@ test "a crowd over the size limit costs no steps, if both rules are laid out ali
 ) {
   var rng = random.new(seed)
   small = cluster.setup()
-  zones = List.filled_by(rng.between(15, 40), zone => {
-    random_rule(List.filled_by(rng.between(1, 8), i => "z{zone}-{i}"), edit rng)
+  parts = List.filled_by(rng.between(15, 40), zone => {
+    random_rule(numbered(Size(rng.between(1, 8)), "z{zone}-"), edit rng)
   })
 
-  crowd = majority(zones)
+  crowd = majority(parts)
   reads: Rule = :at_least(2, [small.reads, :replica("leader"), crowd])
   writes: Rule = :at_least(2, [small.writes, :replica("leader"), dual(crowd)])
   plan = tune(Setup { ..even_setup(reads, writes), max_group_size: 7, max_steps: 20_000 })

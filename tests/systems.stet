@@ -3,11 +3,12 @@
 
 import quorum { Plan, Replica, Rule, Setup }
 import random
+import ./fixtures { numbered }
 
 // Returns nested rules that overlap, over `count` replicas that each rule names once. The numbers
 // lean toward what's hard on floats: ties, huge ratios, and a side with almost no traffic.
 pub fn random_setup(count: Size, edit rng: random.Rng) -> Setup {
-  names = List.filled_by(count, i => "n{i}")
+  names = numbered(count)
   reads = random_rule(names, edit rng)
   spread = Spread.all[rng.below(Spread.all.size)]
   digits = rng.between(1, 9)

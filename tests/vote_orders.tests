@@ -2,7 +2,7 @@
 
 import quorum { Rule, Side, find_miss, majority, tune }
 import random
-import ./votes { ballots, shuffled_ballots, voting_setup }
+import ./fixtures { ballots, numbered, shuffled_ballots, usual_setup }
 
 // The weights are from the fewest votes up.
 fn expect_in_any_order(weights: [Int], limit: Size?, group_count: Size, requests: Str) {
@@ -12,9 +12,7 @@ fn expect_in_any_order(weights: [Int], limit: Size?, group_count: Size, requests
     ballots(weights).reversed(),
     shuffled_ballots(weights, edit rng),
   ] {
-    var setup = voting_setup(weights.size, majority(parts), majority(parts))
-    setup.max_group_size = limit
-    plan = tune(setup)
+    plan = tune(usual_setup(majority(parts), names: numbered(weights.size), max_group_size: limit))
     expect plan.report().max_requests().to_fixed(2) == requests
     for side in Side.all {
       listings.add(plan.groups(side).map(group => group.members).sorted())

@@ -1,19 +1,12 @@
-// A majority of five zones' majorities of seven, where each side has 428,750 groups. The scripts
-// for outages use this.
+// The check that test/outages.stet and slow/outages.stet share, of five zones of seven.
 
-import quorum { Replica, Setup, majority, replicas }
-
-pub fn zones() -> List<List<Text>> {
-  List.filled_by(5, zone => List.filled_by(7, i => "z{zone}n{i}"))
-}
+import quorum { majority }
+import ./fixtures { five_zones, majorities, usual_setup }
 
 // Prepares these outages, each of one replica or one zone, and prints the times. It panics if the
 // overview is wrong.
 pub fn check_outages(outages: [List<Text>]) {
-  rule = majority(zones().map(zone => majority(replicas(zone))))
-  members = rule.names().map(name => Replica { name, capacity: 1000 })
-  setup = Setup { replicas: members, reads: rule, writes: rule, read_share: 0.9, outages }
-
+  setup = usual_setup(majority(majorities(five_zones)), outages: outages)
   start = Clock.monotonic()
   plan = quorum.tune(setup)
   tuned = Clock.monotonic()
