@@ -1,3 +1,5 @@
+import ../tests/counts { count_draws }
+
 // Each group is one of 32 replicas, and only the first is favored. With 32 groups a draw makes two
 // guesses, so both guessing and listing have their turn.
 fn draw_one_of_32(capacities: Capacities, down: BitSet, edit rng: random.Rng) -> Size? {
@@ -9,9 +11,9 @@ fn draw_one_of_32(capacities: Capacities, down: BitSet, edit rng: random.Rng) ->
 test "when the favored groups are down, the others that are up are equally likely if equally fast" {
   capacities = Capacities(List.filled(32, each(1, Int.max_value())))
   down = BitSet.new().complement(24)
-  var rng = random.new(1), counts = List.filled(32, 0)
-  for _ in 0..8000 { counts[try draw_one_of_32(capacities, down, edit rng)] += 1 }
-  expect counts[..24].sum() == 0 and counts[24..].all(count => 850 < count < 1150)
+  var rng = random.new(1)
+  counts = count_draws(8000, () => draw_one_of_32(capacities, down, edit rng) else -1)
+  expect counts.size == 8 and counts.all((at, count) => at >= 24 and 850 < count < 1150)
   expect draw_one_of_32(capacities, BitSet.new().complement(32), edit rng) is none
 }
 
@@ -19,12 +21,11 @@ test "when the favored groups are down, the others that are up are equally likel
 test "guessed and listed draws both go by capacity" {
   unit = each(1, Int.max_value() / 5)
   capacities = Capacities(List.filled_by(32, at => unit * if at < 4 { 5 } else { 1 + at % 4 }))
-  var rng = random.new(1), counts = List.filled(4, 0)
-  for _ in 0..10_000 {
-    counts[(try draw_one_of_32(capacities, BitSet.new().complement(4), edit rng)) % 4] += 1
-  }
-
-  expect counts.map(count => (count + 125) / 250) == [4, 8, 12, 16]
+  down = BitSet.new().complement(4)
+  var rng = random.new(1)
+  counts = count_draws(10_000, () => (draw_one_of_32(capacities, down, edit rng) else -1) % 4)
+  expect counts.size == 4
+  expect List.filled_by(4, at => ((counts.get(at) else 0) + 125) / 250) == [4, 8, 12, 16]
 }
 
 test "only the groups in use are kept, however long the list is" {
@@ -43,9 +44,9 @@ fn tenths_among(positions: [Size]) -> List<Int> {
     Weight { group: 3, amount: 1.0 },
   ])
 
-  var rng = random.new(1), counts = List.filled(5, 0)
-  for _ in 0..10_000 { counts[odds.draw_among(positions, at => at, edit rng)] += 1 }
-  counts.map(count => (count + 500) / 1000)
+  var rng = random.new(1)
+  counts = count_draws(10_000, () => odds.draw_among(positions, at => at, edit rng))
+  List.filled_by(5, at => ((counts.get(at) else 0) + 500) / 1000)
 }
 
 test "a draw among some groups keeps their proportions, or goes by weight if all have zero" {

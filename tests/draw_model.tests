@@ -4,6 +4,7 @@
 import math
 import quorum { Plan, Setup, Side, tune }
 import random
+import ./counts { expect_chances }
 import ./generated { Cluster }
 import ./model { all_groups, names, slowest }
 import ./readings { is_near }
@@ -73,14 +74,7 @@ test "draws come as often as the model says" (
   setup = scaled_setup(cluster, is_huge)
   plan = narrow_plan(setup, edit rng)
   for name in plan.draw(side, [], edit rng) {
-    expected = chances(plan, setup, side, [name])
-    if expected.is_empty() { continue }
-
-    // The margin is over six standard deviations.
-    var counts = Map<List<Text>, Int>()
-    for _ in 0..1000 { counts.increment(plan.draw(side, [name], edit rng)) }
-    for (members, chance) in expected {
-      expect (F64(counts.get(members) else 0) / 1000.0 - chance).abs() < 0.1
-    }
+    expected = Map.of_pairs(chances(plan, setup, side, [name]))
+    expect_chances(expected, () => plan.draw(side, [name], edit rng))
   }
 }

@@ -3,6 +3,7 @@ import quorum {
 }
 import random
 import tasks
+import ./counts { count_draws, count_with }
 import ./fixtures { even_setup, numbered }
 import ./generated { Cluster }
 import ./model { all_groups, is_minimal, names }
@@ -44,19 +45,11 @@ fn three_readers() -> Setup {
 
 test "draws follow the probabilities, and the groups that are up keep their proportions" {
   plan = tune(three_readers())
-  var rng = random.new(1), all_up = Map<List<Text>, Int>(), without_a = Map<List<Text>, Int>()
-  for _ in 0..10_000 {
-    all_up.increment(plan.draw(:read, [], edit rng))
-    without_a.increment(plan.draw(:read, ["a", "a"], edit rng))
+  var rng = random.new(1)
+  for (down, tenths) in [(List<Text>(), [5, 3, 2]), (["a", "a"], [0, 6, 4])] {
+    counts = count_draws(10_000, () => plan.draw(:read, down, edit rng))
+    expect ["a", "b", "c"].map(name => (count_with(name, counts) + 500) / 1000) == tenths
   }
-
-  expect ["a", "b", "c"].map(name => tenths(all_up, name)) == [5, 3, 2]
-  expect ["a", "b", "c"].map(name => tenths(without_a, name)) == [0, 6, 4]
-}
-
-fn tenths(counts: Map<List<Text>, Int>, name: Text) -> Int {
-  group: List<Text> = [name]
-  ((counts.get(group) else 0) + 500) / 1000
 }
 
 test "draws from a long list follow the probabilities too, with or without an outage" {
@@ -64,8 +57,8 @@ test "draws from a long list follow the probabilities too, with or without an ou
   plan = tune(even_setup(rule, rule))
   (side, down) = (each(Side.all), numbered(each(0..=2)))
   up = plan.groups(side).filter(group => not group.members.any(name => down.has(name)))
-  var rng = random.new(1), counts = Map<List<Text>, Int>(), total: Probability = 0
-  for _ in 0..10_000 { counts.increment(plan.draw(side, down, edit rng)) }
+  var rng = random.new(1), total: Probability = 0
+  counts = count_draws(10_000, () => plan.draw(side, down, edit rng))
   for group in up { total += group.probability }
   for group in up {
     share = F64(counts.get(group.members) else 0) / 10_000.0

@@ -1,5 +1,6 @@
 import quorum { Setup, Side, majority, replicas, tune }
 import random
+import ./counts { count_draws, count_with }
 import ./fixtures { five, one_slow_replica, three_zone_setup, three_zones, usual_setup }
 import ./readings { listing, main_listing, requests, retuned_listing }
 
@@ -20,11 +21,10 @@ test "a prepared outage doesn't crowd the draws onto a slow replica" {
 
 test "draws follow a prepared outage's probabilities" {
   plan = tune(one_slow_replica())
-  var rng = random.new(1), reaching_e = 0.0
-  for _ in 0..10_000 {
-    if plan.draw(:read, ["a"], edit rng).has("e") { reaching_e += 0.9 }
-    if plan.draw(:write, ["a"], edit rng).has("e") { reaching_e += 0.1 }
-  }
+  var rng = random.new(1)
+  reads = count_draws(10_000, () => plan.draw(:read, ["a"], edit rng))
+  writes = count_draws(10_000, () => plan.draw(:write, ["a"], edit rng))
+  reaching_e = 0.9 * F64(count_with("e", reads)) + 0.1 * F64(count_with("e", writes))
 
   // It's full when it gets 10 of every 1,003 requests.
   expect 60.0 < reaching_e < 140.0

@@ -3,6 +3,7 @@
 import math
 import quorum { Group, Plan, Setup, Side, outages_up_to, tune }
 import random
+import ./counts { expect_chances }
 import ./generated { Cluster }
 import ./model { all_groups, group_of, names, slowest }
 
@@ -102,7 +103,9 @@ test "redraws come as often as the model says" (cluster: Cluster, side: Side, se
   plan = prepared_plan(cluster)
   var rng = random.new(seed)
   group = plan.draw(side, [], edit rng)
-  expect_frequencies(plan, side, group, rng.sample(group, 1), cluster.setup())
+  down = rng.sample(group, 1)
+  expected = chances(plan, side, group, down, cluster.setup())
+  expect_chances(expected, () => plan.redraw(side, group, down, edit rng))
 }
 
 // A retune for all the others leaves most groups with zero.
@@ -116,19 +119,8 @@ test "redraws come as often as the model says, once replicas that were retuned f
   plan.retune(without(names, used))
   group = (try rng.choice(plan.groups(side))).members
   for name in group {
-    expect_frequencies(plan, side, group, [name], cluster.setup())
-  }
-}
-
-fn expect_frequencies(plan: Plan, side: Side, group: [Text], down: [Text], setup: Setup) {
-  var rng = random.new(1), counts = Map<List<Text>, Int>()
-  expected = chances(plan, side, group, down, setup)
-  if expected.is_empty() { return }
-
-  // The margin is over six standard deviations.
-  for _ in 0..1000 { counts.increment(plan.redraw(side, group, down, edit rng)) }
-  for members, chance in expected {
-    expect (F64(counts.get(members) else 0) / 1000.0 - chance).abs() < 0.1
+    expected = chances(plan, side, group, [name], cluster.setup())
+    expect_chances(expected, () => plan.redraw(side, group, [name], edit rng))
   }
 }
 

@@ -1,5 +1,6 @@
 import quorum { Plan, Replica, Rule, Setup, Side, majority, replicas, tune }
 import random
+import ./counts { count_draws }
 import ./fixtures { five, one_slow_replica, three_zone_setup, usual_setup, wheel }
 
 fn majority_of(members: [Text]) -> Plan { tune(usual_setup(majority(replicas(members)))) }
@@ -9,17 +10,13 @@ fn zones_plan(max_group_size: Size? = none) -> Plan {
 }
 
 // Returns how often each group comes back in 3,000 redraws, by its names with spaces between.
-fn tally(plan: Plan, group: [Text], down: [Text], side: Side = :read) -> Map<Text, Int> {
-  var rng = random.new(1), counts = Map<Text, Int>()
-  for _ in 0..3000 {
-    counts.increment(plan.redraw(side, group, down, edit rng).join(" "))
-  }
-
-  counts
+fn redrawn(plan: Plan, group: [Text], down: [Text], side: Side = :read) -> Map<Text, Int> {
+  var rng = random.new(1)
+  count_draws(3000, () => plan.redraw(side, group, down, edit rng).join(" "))
 }
 
 fn outcomes(plan: Plan, group: [Text], down: [Text], side: Side = :read) -> List<Text> {
-  tally(plan, group, down, side).keys().sorted()
+  redrawn(plan, group, down, side).keys().sorted()
 }
 
 test "each member that's down gets one stand-in" {
@@ -51,12 +48,12 @@ test "the groups that could result keep their proportions" {
   setup.reads = :any_of(replicas(["a", "b", "c"]))
   setup.read_share = 1.0
   setup.replicas[1].capacity = 2000
-  counts = tally(tune(setup), ["a"], ["a"])
+  counts = redrawn(tune(setup), ["a"], ["a"])
   expect counts.keys().sorted() == ["b", "c"] and 1900 < (try counts.get("b")) < 2100
 }
 
 test "a prepared outage keeps a redraw off a slow replica" {
-  counts = tally(tune(one_slow_replica()), ["a", "b", "c"], ["a"])
+  counts = redrawn(tune(one_slow_replica()), ["a", "b", "c"], ["a"])
   expect counts.keys().sorted() == ["b c d", "b c e"] and (try counts.get("b c d")) >= 2940
 }
 
@@ -74,7 +71,7 @@ test "if all the groups that could result have zero, the faster stand-in is like
 
   // With stand-ins that are equally fast, they're equally likely.
   setup.replicas[4].capacity = 10.pow(18)
-  counts = tally(tune(setup), ["c", "d"], ["d"])
+  counts = redrawn(tune(setup), ["c", "d"], ["d"])
   expect counts.keys().sorted() == ["a c", "c e"] and 1400 < (try counts.get("a c")) < 1600
 }
 

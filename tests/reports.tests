@@ -1,5 +1,6 @@
 import quorum { Replica, Rule, Setup, majority, replicas, tune }
 import random
+import ./counts { count_draws, count_with }
 import ./fixtures { even_setup, numbered, usual_setup }
 import ./generated { Cluster }
 import ./model { group_of, names }
@@ -34,16 +35,14 @@ test "the chances are how often a replica is drawn, whoever is down" (cluster: C
   report = plan.report(down) catch :too_many_down(_) | :over_size_limit(_) { return }
   expect report.lower_bound <= report.peak_load
 
-  var rng = random.new(1), reads = Map<Text, Int>(), writes = Map<Text, Int>()
-  for _ in 0..2000 {
-    for name in plan.draw(:read, down, edit rng) { reads.increment(name) }
-    for name in plan.draw(:write, down, edit rng) { writes.increment(name) }
-  }
+  var rng = random.new(1)
+  reads = count_draws(2000, () => plan.draw(:read, down, edit rng))
+  writes = count_draws(2000, () => plan.draw(:write, down, edit rng))
 
   // This allows for over five standard deviations.
   for replica in report.replicas {
-    expect (F64(reads.get(replica.name) else 0) / 2000.0 - replica.read_chance).abs() < 0.06
-    expect (F64(writes.get(replica.name) else 0) / 2000.0 - replica.write_chance).abs() < 0.06
+    expect (F64(count_with(replica.name, reads)) / 2000.0 - replica.read_chance).abs() < 0.06
+    expect (F64(count_with(replica.name, writes)) / 2000.0 - replica.write_chance).abs() < 0.06
   }
 }
 

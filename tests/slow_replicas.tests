@@ -2,6 +2,7 @@
 
 import quorum { Plan, Setup, Side, majority, outages_up_to, replicas, tune }
 import random
+import ./counts { count_draws, count_with, expect_odds }
 import ./fixtures { five, usual_setup }
 import ./readings { is_near }
 
@@ -18,18 +19,6 @@ fn retuned(setup: Setup) -> Plan {
   var plan = tune(setup)
   plan.retune(["d", "e"])
   plan
-}
-
-// Checks that just these groups come, each within five standard deviations of its odds.
-fn expect_odds(odds: [(Text, Int)], next: fn() -> List<Text> fails quorum.Problem) {
-  var counts = Map<Text, Int>()
-  for _ in 0..20_000 { counts.increment(next().join("")) }
-  expect counts.keys().sorted() == odds.map(((group, _)) => group)
-  for (group, weight) in odds {
-    chance = F64(weight) / F64(odds.sum(((_, other)) => other))
-    deviation = (20_000.0 * chance * (1.0 - chance)).sqrt()
-    expect (F64(try counts.get(group)) - 20_000.0 * chance).abs() <= 5.0 * deviation
-  }
 }
 
 const by_slowest: List<(Text, Int)> = [("bcd", 100), ("bce", 1), ("bde", 1), ("cde", 1)]
@@ -64,12 +53,9 @@ test "a redraw in a prepared outage seldom takes a slow replica" {
   var setup = usual_setup(majority(replicas(nine)), outages: outages_up_to(1, nine))
   setup.replicas[8].capacity = 10
   plan = tune(setup)
-  var rng = random.new(1), slow = 0
-  for _ in 0..2000 {
-    slow += Int(plan.redraw(:read, ["a", "b", "c", "e", "g"], ["b"], edit rng).has("i"))
-  }
-
-  expect slow < 30
+  var rng = random.new(1)
+  counts = count_draws(2000, () => plan.redraw(:read, ["a", "b", "c", "e", "g"], ["b"], edit rng))
+  expect count_with("i", counts) < 30
 }
 
 test "writes go by the write capacity" {
