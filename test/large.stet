@@ -4,15 +4,21 @@
 
 import quorum { Replica, Rule, Setup, majority, replicas }
 import random
-import ../tests/fixtures { ballots, five, majorities, numbered, zones }
+import ../tests/fixtures { ballots, five, majorities, numbered, wrapped, zones }
 
-fn measure(title: Str, reads: Rule, writes: Rule, best_even_load: F64) {
+fn measure(
+  title: Str,
+  reads: Rule,
+  writes: Rule,
+  best_even_load: F64,
+  max_steps: Size = quorum.default_max_steps,
+) {
   var rng = random.new(1)
   names = Rule.all_of([reads, writes]).names()
   members = names.map(name => Replica { name, capacity: rng.between(900, 1100) })
 
   start = Clock.monotonic()
-  plan = quorum.tune(Setup { replicas: members, reads, writes, read_share: 0.8 })
+  plan = quorum.tune(Setup { replicas: members, reads, writes, read_share: 0.8, max_steps })
   tuned = Clock.monotonic()
   for _ in 0..1000 { _ = plan.draw(:read, rng.sample(names, 1), edit rng) }
   Console.print("{title}: tuned in {tuned - start}, 1,000 draws in {Clock.monotonic() - tuned}")
@@ -21,7 +27,7 @@ fn measure(title: Str, reads: Rule, writes: Rule, best_even_load: F64) {
   if not (0.0 <= improvement < 1e-6) { panic("{title} is {improvement} from its bound") }
 
   even = names.map(name => Replica { name })
-  report = quorum.tune(Setup { replicas: even, reads, writes, read_share: 0.8 }).report()
+  report = quorum.tune(Setup { replicas: even, reads, writes, read_share: 0.8, max_steps }).report()
   for load in [report.peak_load, report.lower_bound] {
     if not ((load / best_even_load - 1.0).abs() < 1e-9) {
       panic("{title} has a load or a bound of {load}, and not {best_even_load}")
@@ -30,11 +36,15 @@ fn measure(title: Str, reads: Rule, writes: Rule, best_even_load: F64) {
 }
 
 fn main() {
-  // Where the writes are in reverse, pairing the parts by position settles nothing.
+  // Where the writes are in reverse, pairing the parts by position settles nothing. Plain
+  // majorities then go by votes, and nested ones by the general search and listing, which take more
+  // steps.
   for count in [15, 23] {
-    parts = replicas(numbered(count))
-    (reads, writes) = (majority(parts), majority(parts.reversed()))
-    measure("majorities of {count}", reads, writes, F64(count / 2 + 1) / F64(count))
+    (plain, nested) = (replicas(numbered(count)), wrapped(numbered(count)))
+    load = F64(count / 2 + 1) / F64(count)
+    measure("majorities of {count}", majority(plain), majority(plain.reversed()), load)
+    (reads, writes) = (majority(nested), majority(nested.reversed()))
+    measure("nested majorities of {count}", reads, writes, load, max_steps: 20_000_000)
   }
 
   regions = majority(majorities(zones(five, 5)))
@@ -45,6 +55,10 @@ fn main() {
 
   votes = ballots([10; 15])
   measure("15 replicas with 10 votes each", majority(votes), majority(votes.reversed()), 8.0 / 15.0)
+
+  nested_votes = votes.map(vote => Rule.all_of([vote]))
+  (forward, backward) = (majority(nested_votes), majority(nested_votes.reversed()))
+  measure("15 replicas with 10 nested votes each", forward, backward, 8.0 / 15.0)
 
   rows = List.filled_by(30, row => Rule.all_of(replicas(numbered(30, first: 30 * row))))
   columns = List.filled_by(30, column => {

@@ -23,6 +23,15 @@ pub const five_zones: List<List<Text>> = zones(five, 7)
 // Returns a majority of each zone's replicas.
 pub fn majorities(zoned: [List<Text>]) -> List<Rule> { zoned.map(zone => majority(replicas(zone))) }
 
+// Returns a part for each name that means just that replica. A rule of these is nested, so it goes
+// through the general listing and search, where a rule of plain replicas goes by votes.
+pub fn wrapped(names: [Text]) -> List<Rule> { names.map(name => :all_of([:replica(name)])) }
+
+// Needs this many of two parts: both a and b, and both c and d.
+pub fn of_two_pairs(need: Int) -> Rule {
+  :at_least(need, [:all_of(replicas(["a", "b"])), :all_of(replicas(["c", "d"]))])
+}
+
 // A group is the hub a and one other, or else all the others.
 pub fn wheel() -> Rule {
   rim = replicas(["b", "c", "d"])

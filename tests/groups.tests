@@ -1,5 +1,5 @@
 import quorum { Rule, majority, replicas }
-import ./fixtures { numbered }
+import ./fixtures { numbered, of_two_pairs }
 import ./generated { Sketch }
 import ./model { all_groups, is_minimal, names }
 
@@ -34,4 +34,10 @@ test "thresholds at the ends of Int are handled" {
   limit: Size? = each(none, some(3))
   expect Rule.at_least(Int.min_value(), replicas(names)).minimal_groups(limit) == [[]]
   expect Rule.at_least(Int.max_value(), replicas(names)).minimal_groups(limit).is_empty()
+}
+
+test "nested thresholds at the ends of Int are handled" {
+  limit: Size? = each(none, some(3))
+  expect of_two_pairs(Int.min_value()).minimal_groups(limit) == [[]]
+  expect of_two_pairs(Int.max_value()).minimal_groups(limit).is_empty()
 }

@@ -1,6 +1,8 @@
-import quorum { Miss, Rule, find_miss, majority, replicas }
+import quorum { Miss, Rule, Setup, find_miss, majority, replicas, tune }
+import ./fixtures { numbered, of_two_pairs, usual_setup, wrapped }
 import ./generated { Sketch }
 import ./model { all_groups, is_minimal, names }
+import ./readings { is_near }
 
 test "a pair is found exactly when some split of the replicas serves both rules" (
   a: Sketch,
@@ -36,7 +38,7 @@ test "a rule that needs nobody misses everything" {
 }
 
 test "a search that runs out of steps doesn't pass the rules" {
-  parts = names.map(name => Rule.all_of([:replica(name)]))
+  parts = wrapped(names)
   (forward, backward) = (majority(parts), majority(parts.reversed()))
   expect find_miss(forward, backward, max_steps: 10) fails :too_many_steps(10)
 }
@@ -45,4 +47,28 @@ test "thresholds at the ends of Int are compared" {
   (least, most) = (Rule.at_least(Int.min_value(), []), Rule.at_least(Int.max_value(), []))
   expect find_miss(least, least) == Miss { read_group: [], write_group: [] }
   expect find_miss(most, most) is none and find_miss(least, most) is none
+}
+
+test "nested thresholds at the ends of Int are compared" {
+  (least, most) = (of_two_pairs(Int.min_value()), of_two_pairs(Int.max_value()))
+  expect find_miss(least, least) == Miss { read_group: [], write_group: [] }
+  expect find_miss(most, most) is none
+  expect find_miss(least, most) is none and find_miss(most, least) is none
+}
+
+test "nested reads at the ends of Int are refused with a pair, or for having no groups" {
+  all: List<Text> = ["a", "b", "c", "d"]
+  (writes, limit) = (Rule.all_of(replicas(all)), each(none, some(Size(3))))
+  least = usual_setup(of_two_pairs(Int.min_value()), writes, max_group_size: limit)
+  expect tune(least) fails :groups_miss(miss) and miss == Miss { read_group: [], write_group: all }
+  expect tune(Setup { ..least, reads: of_two_pairs(Int.max_value()) }) fails :no_groups(:read)
+}
+
+test "nested majorities of 15 in opposite orders are searched, unless the steps run out" {
+  parts = wrapped(numbered(15))
+  setup = usual_setup(majority(parts), majority(parts.reversed()))
+  plan = tune(setup)
+  expect plan.groups(:read).size == 6435 and plan.groups(:write).size == 6435
+  expect is_near(plan.report().max_requests(), 1875.0)
+  expect tune(Setup { ..setup, max_steps: 1000 }) fails :too_many_steps(1000)
 }
