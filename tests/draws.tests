@@ -4,9 +4,10 @@ import quorum {
 import random
 import tasks
 import ./counts { count_draws, count_with }
-import ./fixtures { even_setup, numbered }
+import ./fixtures { even_setup, majorities, numbered, three_zones, usual_setup }
 import ./generated { Cluster }
 import ./model { all_groups, is_minimal, names }
+import ./readings { is_near }
 
 test "whoever is down, a draw gives a usable group if there is one" (cluster: Cluster, seed: u8) {
   setup = cluster.setup()
@@ -97,4 +98,16 @@ fn draw_many(plan: Plan, down: Text) -> List<List<Text>> {
   }
 
   groups
+}
+
+test "reads from any one zone outlast an outage that stops the writes to every zone" {
+  plan = tune(usual_setup(:any_of(majorities(three_zones)), Rule.all_of(majorities(three_zones))))
+  expect plan.groups(:read).size == 9 and plan.groups(:write).size == 27
+  expect is_near(plan.report().max_requests(), 3750.0)
+
+  var rng = random.new(1)
+  down = each(three_zones)[..2]
+  group = plan.draw(:read, down, edit rng)
+  expect is_minimal(group, plan.rule(:read)) and not group.any(name => down.has(name))
+  expect plan.draw(:write, down, edit rng) fails :too_many_down(:write)
 }

@@ -1,6 +1,6 @@
-import quorum { OutageEntry, Plan, Rule, Setup, Stoppage, majority, replicas, tune }
+import quorum { OutageEntry, Plan, ReplicaLoad, Rule, Setup, Stoppage, majority, replicas, tune }
 import ./fixtures { five, majority_with_singles, one_slow_replica, usual_setup, wheel }
-import ./readings { main_listing }
+import ./readings { is_near, main_listing }
 
 fn rounded_overview(plan: Plan) -> List<OutageEntry> {
   plan.overview().map(entry => match entry.outlook {
@@ -74,4 +74,13 @@ test "an outage can be set aside for the size limit" {
   plan.retune(["c"])
   expect plan.overview()[0].outlook
     == :set_aside(Stoppage { side: :read, reason: :over_size_limit(["a", "d", "e"]) })
+}
+
+test "a replica that no rule names has no load, and its outage costs nothing" {
+  rule = majority(replicas(["a", "b", "c"]))
+  plan = tune(usual_setup(rule, names: ["a", "b", "c", "x"], outages: [["x"]]))
+  expect plan.report().replicas[3]
+    == ReplicaLoad { name: "x", read_chance: 0.0, write_chance: 0.0, load: 0.0 }
+  expect is_near(plan.report().max_requests(), 1500.0)
+  expect rounded_overview(plan) == [serves(["x"], 1500.0)]
 }

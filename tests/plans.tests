@@ -1,7 +1,7 @@
 import quorum {
   Group, Miss, Probability, Problem, Replica, Rule, Setup, Side, majority, replicas, tune,
 }
-import ./fixtures { even_setup, numbered }
+import ./fixtures { even_setup, numbered, usual_setup }
 import ./generated { Cluster }
 import ./model { all_groups, is_minimal }
 
@@ -80,4 +80,21 @@ test "bad replicas are refused" {
 test "rules with too many groups are refused" {
   rule = majority(replicas(numbered(101)))
   expect tune(Setup { ..even_setup(rule, rule), max_steps: 1000 }) fails :too_many_steps(1000)
+}
+
+test "a refusal says what's wrong" {
+  rule = majority(replicas(["a", "b", "c"]))
+  var idle_b = usual_setup(rule)
+  idle_b.replicas[1].capacity = 0
+  (setup, text) = each(
+    (usual_setup(rule, names: ["a", "b", "c", "a"]), "replica a is listed twice"),
+    (idle_b, "the capacities of replica b have to be at least 1"),
+    (Setup { ..usual_setup(rule), read_share: 2.0 }, "read_share has to be from 0 to 1"),
+    (
+      usual_setup(rule, max_group_size: 1),
+      "no group meets the read rule, or none within max_group_size",
+    ),
+  )
+
+  expect tune(setup) fails problem and "{problem}" == text
 }

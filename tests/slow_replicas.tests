@@ -48,6 +48,15 @@ test "a redraw goes by each group's slowest stand-in" {
   expect_odds([("bce", 1), ("bde", 3)], () => plan.redraw(:read, ["a", "b", "e"], ["a"], edit rng))
 }
 
+test "groups that need no stand-in are equally likely, however slow their members are" {
+  limited = retuned(Setup { ..fast_d_and_slow_e(), max_group_size: 3 })
+  var rng = random.new(1)
+  expect_odds(even, () => limited.redraw(:read, five, ["a"], edit rng))
+
+  unlimited = retuned(fast_d_and_slow_e())
+  expect_odds([("bcde", 1)], () => unlimited.redraw(:read, five, ["a"], edit rng))
+}
+
 test "a redraw in a prepared outage seldom takes a slow replica" {
   nine = five + ["f", "g", "h", "i"]
   var setup = usual_setup(majority(replicas(nine)), outages: outages_up_to(1, nine))

@@ -1,8 +1,9 @@
 // Weighted votes, in whatever order they're written.
 
-import quorum { Rule, Side, find_miss, majority, tune }
+import quorum { Rule, Setup, Side, Stoppage, find_miss, majority, replicas, tune }
 import random
-import ./fixtures { ballots, numbered, shuffled_ballots, usual_setup }
+import ./fixtures { ballots, five, numbered, shuffled_ballots, usual_setup }
+import ./readings { is_near }
 
 // The weights are from the fewest votes up.
 fn expect_in_any_order(weights: [Int], limit: Size?, group_count: Size, requests: Str) {
@@ -45,4 +46,29 @@ test "votes that can't be listed still pass a nested rule, if their written orde
   writes: Rule = :all_of([:all_of(ballots(List.filled(20, 1))), :replica("leader")])
   expect reads.minimal_groups(max_steps: 1000) fails :too_many_steps(_)
   expect find_miss(reads, writes, max_steps: 1000) is none
+}
+
+fn votes_with_a_last() -> Rule { majority(replicas(["b", "c", "d", "a", "a"])) }
+
+test "the groups of the replica with the most votes are listed first, and outages go by votes" {
+  setup = usual_setup(votes_with_a_last(), names: five[..4], outages: [["a"], ["b"]])
+  plan = tune(setup)
+  expect plan.groups(each(Side.all)).map(group => group.members)
+    == [["a", "b"], ["a", "c"], ["a", "d"], ["b", "c", "d"]]
+  expect plan.report().max_requests().to_fixed(2) == "1666.67"
+  expect plan.overview().map(entry => entry.replicas) == setup.outages
+  for entry in plan.overview() {
+    expect entry.outlook is :max_requests(most) and is_near(most, 1000.0)
+  }
+
+  expect tune(Setup { ..setup, outages: [["a", "b"]] }) fails :unsurvivable(outage, stoppage)
+    and outage == ["a", "b"]
+    and stoppage == Stoppage { side: :read, reason: :too_many_down(:read) }
+}
+
+test "votes can be a part of a larger rule" {
+  plan = tune(usual_setup(:all_of([votes_with_a_last(), :replica("e")]), names: five))
+  expect plan.groups(each(Side.all)).map(group => group.members).sorted()
+    == [["a", "b", "e"], ["a", "c", "e"], ["a", "d", "e"], ["b", "c", "d", "e"]]
+  expect is_near(plan.report().max_requests(), 1000.0)
 }
