@@ -11,8 +11,9 @@ import ./core/balance { Demand, balance }
 import ./core/capacities { Capacities }
 import ./core/formula { Formula, are_apart, holds, is_within, more_members_hold }
 import ./core/listing { is_listing, list_minimal }
+import ./core/lottery { Candidate, total_weight }
 import ./core/naming
-import ./core/odds { Candidate, Odds, total_weight }
+import ./core/odds { Odds }
 import ./core/overlap { find_apart }
 import ./core/probability as exact
 import ./core/ranking { Ranking }

@@ -23,7 +23,9 @@ pub fn Capacities.slowest(self, group: BitSet, ignored: BitSet = BitSet.new()) -
   least
 }
 
-// Returns a capacity that the slowest member of no group that's up exceeds.
+// Returns the most that `slowest` can give for a group that's up and meets the formula. That's the
+// highest level at which the formula is still met when every slower replica is left out. Leaving
+// out more never helps, so a binary search finds it. If no group is up, it's the lowest level.
 pub fn Capacities.ceiling(self, formula: Formula, down: BitSet) -> Int {
   @levels[@levels[1..].partition_point(level => formula.is_met_by(@up_from(level, down)))]
 }

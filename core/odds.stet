@@ -5,6 +5,7 @@ import random
 import ./balance { Weight }
 import ./capacities { Capacities }
 import ./formula { Formula, are_apart }
+import ./lottery { Candidate, pick }
 import ./probability { Probability, is_distribution, normalize }
 
 // Only the few groups whose probability isn't zero are kept, so the size doesn't grow with the
@@ -19,9 +20,6 @@ pub spec fn Odds.units_of(self, group: Int) -> Int { weight_of(@favored, group) 
 spec fn weight_of(candidates: [Candidate], group: Int) -> Int {
   candidates.sum(each => if each.group == group { each.weight } else { 0 })
 }
-
-// A group's position, and its chance relative to the other candidates'.
-pub data Candidate { group: Size, weight: Int } where weight > 0
 
 pub fn Odds.new(group_count: Size, weights: [Weight]) -> Odds {
   claim result.group_count == group_count
@@ -152,42 +150,4 @@ pub fn Odds.draw_among(
   favored = @favored.filter(each => allowed.has(each.group))
   if not favored.is_empty() { return pick(favored, edit rng).group }
   pick(positions.map(group => Candidate { group, weight: weight(group) }), edit rng).group
-}
-
-fn pick(candidates: [Candidate], edit rng: random.Rng) -> Candidate {
-  require not candidates.is_empty()
-  claim candidates.has(result)
-
-  candidates[holder(candidates, ticket_below(total_weight(candidates), edit rng))]
-}
-
-// A weight may be a capacity of any size, so two of them needn't add up in an Int.
-pub fn total_weight(candidates: [Candidate]) -> i128 {
-  var total: i128 = 0
-  for each in candidates { total += each.weight }
-  total
-}
-
-// Each number from 0 to `count - 1` is equally likely.
-fn ticket_below(count: i128, edit rng: random.Rng) -> i128 {
-  if Int.of(count) is some(few) { return rng.below(few) }
-  loop {
-    ticket = (i128(rng.below(Int(count >> 64) + 1)) << 64) + rng.next()
-    if ticket < count { return ticket }
-  }
-}
-
-// Each candidate holds a run of as many tickets as its weight. Returns the position of this one's.
-fn holder(candidates: [Candidate], ticket: i128) -> Size {
-  require ticket >= 0
-  claim result < candidates.size
-  claim 0 <= ticket - candidates[..result].sum(each => each.weight) < candidates[result].weight
-
-  var left = ticket
-  for at, each in candidates {
-    if left < each.weight { return at }
-    left -= each.weight
-  }
-
-  panic("the ticket is below the sum of the weights")
 }
