@@ -15,7 +15,7 @@ pub fn Plan.draw(self, side: Side, down: [Text], edit rng: random.Rng) -> List<T
 
   menu = @menu(side)
   down_set = @roster.set_of(down)
-  at = @odds(side, down_set).draw(menu.groups, menu.formula, menu.capacities, down_set, edit rng)
+  at = menu.draw(@odds(side, down_set), :avoiding(down_set), edit rng)
     else fail @reason_for_no_group(side, down, down_set)
   group = @roster.names_of(menu.groups[at])
   proof naming.minimal_in_names(@roster, @rule(side), menu.formula, menu.groups[at], group)
@@ -62,7 +62,7 @@ fn Plan.candidates(self, side: Side, down: [Text]) -> List<Candidate> fails Prob
   }
 
   down_set = @roster.set_of(down)
-  candidates = @menu(side).candidates(@odds(side, down_set), down_set)
+  candidates = @menu(side).candidates(@odds(side, down_set), :avoiding(down_set))
   if candidates.is_empty() { fail @reason_for_no_group(side, down, down_set) }
   prove @can_draw(@roster.names_of(@menu(side).groups[candidates[0].group]), side, down)
   candidates

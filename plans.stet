@@ -20,16 +20,6 @@ pub type Plan {
     if outage.preparation is :tuned(tuning) { tuning.is_for(@reads, @writes) }
   }
 
-// What one side has to choose from. A replica's cost is its load if all of this side's requests
-// went to it.
-type Menu {
-  rule: Rule,
-  formula: Formula,
-  groups: List<BitSet>,
-  capacities: Capacities,
-  costs: List<F64>,
-}
-
 // Both sides' probabilities, which are tuned together.
 type Tuning { reads: Odds, writes: Odds }
 
@@ -142,12 +132,4 @@ fn Tuning.odds(self, side: Side) -> read Odds {
     :read => @reads
     :write => @writes
   }
-}
-
-fn Menu.candidates(self, odds: Odds, down: BitSet) -> List<Candidate> {
-  odds.candidates(@groups, @capacities, down)
-}
-
-fn Menu.demand(self, take down: BitSet) -> Demand {
-  Demand { groups: @groups, costs: @costs, excluded: down }
 }

@@ -7,11 +7,12 @@ part draws, misses, outages, plans, problems, redraws, reports, rules
 
 import bitset { BitSet }
 import random
-import ./core/balance { Demand, balance }
+import ./core/balance { balance }
 import ./core/capacities { Capacities }
 import ./core/formula { Formula, are_apart, holds, is_within, more_members_hold }
 import ./core/listing { is_listing, list_minimal }
 import ./core/lottery { Candidate, total_weight }
+import ./core/menu { Menu }
 import ./core/naming
 import ./core/odds { Odds }
 import ./core/overlap { find_apart }

@@ -58,8 +58,8 @@ fn Plan.outlook(self, outage: Outage) -> Outlook {
   match outage.preparation {
     :set_aside(stoppage) => :set_aside(stoppage)
     :tuned(tuning) => {
-      read_chances = @chances(:read, @reads.candidates(tuning.reads, outage.down))
-      write_chances = @chances(:write, @writes.candidates(tuning.writes, outage.down))
+      read_chances = @chances(:read, @reads.candidates(tuning.reads, :avoiding(outage.down)))
+      write_chances = @chances(:write, @writes.candidates(tuning.writes, :avoiding(outage.down)))
       :max_requests(1.0 / peak_of(@loads(read_chances, write_chances)))
     }
   }
