@@ -15,7 +15,7 @@ pub fn Plan.draw(self, side: Side, down: [Text], edit rng: random.Rng) -> List<T
 
   menu = @menu(side)
   down_set = @roster.set_of(down)
-  at = menu.draw(@odds(side, down_set), :avoiding(down_set), edit rng)
+  at = menu.draw(@tuning(down_set).odds(side), :avoiding(down_set), edit rng)
     else fail @reason_for_no_group(side, down, down_set)
   group = @roster.names_of(menu.groups[at])
   proof naming.minimal_in_names(@roster, @rule(side), menu.formula, menu.groups[at], group)
@@ -52,46 +52,4 @@ pub spec fn Plan.can_draw_both(self, down: [Text]) -> Bool {
   is_part_of(down, @replica_names())
     and (any group: List<Text> { @can_draw(group, :read, down) })
     and any group: List<Text> { @can_draw(group, :write, down) }
-}
-
-// Returns what a draw chooses from, or fails with the reason why there's nothing.
-fn Plan.candidates(self, side: Side, down: [Text]) -> List<Candidate> fails Problem {
-  claim if fails problem { @is_true_reason(problem, side, down) }
-  claim if succeeds {
-    any group: List<Text> { @can_draw(group, side, down) }
-  }
-
-  down_set = @roster.set_of(down)
-  candidates = @menu(side).candidates(@odds(side, down_set), :avoiding(down_set))
-  if candidates.is_empty() { fail @reason_for_no_group(side, down, down_set) }
-  prove @can_draw(@roster.names_of(@menu(side).groups[candidates[0].group]), side, down)
-  candidates
-}
-
-// Says why no listed group is up. The list stops at the size limit, so this asks the rule.
-fn Plan.reason_for_no_group(self, side: Side, down: [Text], down_set: BitSet) -> Problem {
-  proved require @roster.agree(down_set, down)
-  proved require every group in @menu(side).groups { group.has_any(down_set) }
-  claim result is :over_size_limit(_) | :too_many_down(_)
-  claim @is_true_reason(result, side, down)
-
-  menu = @menu(side)
-  prove every group: List<Text> { not @can_draw(group, side, down) } by {
-    naming.listing_covers_names(@roster, menu.rule, menu.formula, @max_group_size, menu.groups)
-    prove if not overlap(group, down) { are_apart(@roster.known(group), down_set) }
-  }
-
-  up = down_set.complement(@roster.names.size)
-  if menu.formula.is_met_by(up) {
-    minimal = menu.formula.trim(up)
-    offered = @roster.names_of(minimal)
-    proof naming.minimal_in_names(@roster, menu.rule, menu.formula, minimal, offered)
-    return :over_size_limit(offered)
-  }
-
-  prove every group: List<Text> { not @can_use(group, side, down) } by {
-    if not overlap(group, down) { more_members_hold(menu.formula, @roster.known(group), up) }
-  }
-
-  :too_many_down(side)
 }

@@ -91,69 +91,6 @@ fn distinct_outages(roster: Roster, outages: [List<Text>]) -> List<BitSet> fails
   sets
 }
 
-fn Plan.check_survives(self, outages: [BitSet]) fails Problem {
-  claim if succeeds {
-    every set in outages {
-      every names: List<Text> {
-        if @roster.agree(set, names) and is_part_of(names, @roster.names) { @can_draw_both(names) }
-      }
-    }
-  }
-
-  claim if fails problem {
-    problem is :unsurvivable(names, stoppage)
-      and stoppage.is_true(@reads.rule, @writes.rule, @max_group_size, names)
-      and any set in outages { @roster.spells(set, names) }
-  }
-
-  for outage in outages {
-    if @stoppage(outage) is some(stoppage) {
-      fail :unsurvivable(@roster.names_of(outage), stoppage)
-    }
-  }
-
-  // The check was of the set's own spelling, and holds for any order or repeats of its names.
-  prove every set in outages {
-    every names: List<Text> {
-      if @roster.agree(set, names) and is_part_of(names, @roster.names) { @can_draw_both(names) }
-    }
-  } by {
-    fewer_down_can_draw(self, names, @roster.names_of(set))
-  }
-}
-
-proof fn fewer_down_can_draw(plan: Plan, fewer: [Text], down: [Text]) {
-  require is_part_of(fewer, down), plan.can_draw_both(down)
-  claim plan.can_draw_both(fewer)
-}
-
-// Returns none if each side has a listed group that's up. If neither has, it's about the reads.
-fn Plan.stoppage(self, down: BitSet) -> Stoppage? {
-  claim match result {
-    some(found) => found.is_true(@reads.rule, @writes.rule, @max_group_size, @roster.names_of(down))
-    none => @can_draw_both(@roster.names_of(down))
-  }
-
-  @side_stoppage(:read, down) else @side_stoppage(:write, down)
-}
-
-fn Plan.side_stoppage(self, side: Side, down: BitSet) -> Stoppage? {
-  claim match result {
-    some(found) => found.side == side
-      and found.reason is :over_size_limit(_) | :too_many_down(_)
-      and @is_true_reason(found.reason, side, @roster.names_of(down))
-    none => any group: List<Text> { @can_draw(group, side, @roster.names_of(down)) }
-  }
-
-  names = @roster.names_of(down)
-  if @menu(side).groups.first_where(group => not group.has_any(down)) is some(up) {
-    prove @can_draw(@roster.names_of(up), side, names)
-    return none
-  }
-
-  Stoppage { side, reason: @reason_for_no_group(side, names, down) }
-}
-
 fn Plan.prepare_all(self, outages: [BitSet]) -> List<Outage> {
   claim every outage in result {
     (every number: Int { outage.down.has(number) == outage.own.has(number) })
@@ -175,7 +112,7 @@ fn Plan.prepare(self, own: BitSet, retuned_for: BitSet) -> Outage {
 
   var down = copy own
   down.add_all(retuned_for)
-  preparation: Preparation = match @stoppage(down) {
+  preparation: Preparation = match @stoppage(@roster.names_of(down), down) {
     some(stoppage) => :set_aside(stoppage)
     none => :tuned(best_tuning(@reads, @writes, down))
   }

@@ -56,7 +56,7 @@ pub fn Plan.groups_when_down(self, side: Side, down: [Text]) -> List<Group> fail
       and lists_minimal(result.map(group => group.members), @rule(side), @size_limit())
   }
 
-  @groups_with(side, @odds(side, @roster.set_of(down)))
+  @groups_with(side, @tuning(@roster.set_of(down)).odds(side))
 }
 
 fn Plan.groups_with(self, side: Side, odds: Odds) -> List<Group> {
@@ -96,9 +96,7 @@ pub fn Plan.retune(edit self, down: [Text]) fails Problem {
   claim @outages.size == (old @outages).size
   claim every at, outage in @outages { identical(outage.own, (old @outages)[at].own) }
 
-  _ = @candidates(:read, down)
-  _ = @candidates(:write, down)
-  down_set = @roster.set_of(down)
+  down_set = @survivable_set(down)
   @main = best_tuning(@reads, @writes, down_set)
   @outages = @outages.map(outage => @prepare(outage.own, down_set))
 }
@@ -119,12 +117,11 @@ fn Plan.menu(self, side: Side) -> read Menu {
   }
 }
 
-// Returns the odds that draws, reports and listings start from while these replicas are down.
-fn Plan.odds(self, side: Side, down: BitSet) -> read Odds {
-  claim result.group_count == @menu(side).groups.size
+// Returns the tuning that draws, reports and listings start from while these replicas are down.
+fn Plan.tuning(self, down: BitSet) -> read Tuning {
+  claim result.is_for(@reads, @writes)
 
-  tuning = best_fit(@outages, down) else return @main.odds(side)
-  tuning.odds(side)
+  best_fit(@outages, down) else @main
 }
 
 fn Tuning.odds(self, side: Side) -> read Odds {

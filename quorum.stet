@@ -3,7 +3,7 @@
 
 pub module
 
-part draws, misses, outages, plans, problems, redraws, reports, rules
+part draws, misses, outages, plans, problems, redraws, reports, rules, stoppages
 
 import bitset { BitSet }
 import random
@@ -11,7 +11,6 @@ import ./core/balance { balance }
 import ./core/capacities { Capacities }
 import ./core/formula { Formula, are_apart, holds, is_within, more_members_hold }
 import ./core/listing { is_listing, list_minimal }
-import ./core/lottery { Candidate, total_weight }
 import ./core/menu { Menu }
 import ./core/naming
 import ./core/odds { Odds }

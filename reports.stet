@@ -29,10 +29,8 @@ pub fn Plan.report(self, down: [Text] = []) -> Report fails Problem {
   claim if fails problem { @stops_a_side(problem, down) }
   claim if succeeds { @can_draw_both(down) }
 
-  read_chances = @chances(:read, @candidates(:read, down))
-  write_chances = @chances(:write, @candidates(:write, down))
-  loads = @loads(read_chances, write_chances)
-  down_set = @roster.set_of(down)
+  down_set = @survivable_set(down)
+  loads = @loads(@tuning(down_set), down_set)
   best = balance(@reads.demand(down_set), @writes.demand(down_set))
   Report { peak_load: peak_of(loads), replicas: loads, lower_bound: best.lower_bound }
 }
@@ -57,15 +55,14 @@ pub fn Plan.overview(self) -> List<OutageEntry> {
 fn Plan.outlook(self, outage: Outage) -> Outlook {
   match outage.preparation {
     :set_aside(stoppage) => :set_aside(stoppage)
-    :tuned(tuning) => {
-      read_chances = @chances(:read, @reads.candidates(tuning.reads, :avoiding(outage.down)))
-      write_chances = @chances(:write, @writes.candidates(tuning.writes, :avoiding(outage.down)))
-      :max_requests(1.0 / peak_of(@loads(read_chances, write_chances)))
-    }
+    :tuned(tuning) => :max_requests(1.0 / peak_of(@loads(tuning, outage.down)))
   }
 }
 
-fn Plan.loads(self, read_chances: [F64], write_chances: [F64]) -> List<ReplicaLoad> {
+// Returns the loads that draws from this tuning cause. Each side needs a group that's up.
+fn Plan.loads(self, tuning: Tuning, down: BitSet) -> List<ReplicaLoad> {
+  read_chances = @reads.chances(tuning.reads, down)
+  write_chances = @writes.chances(tuning.writes, down)
   var loads = List<ReplicaLoad>()
   for number, name in @roster.names {
     (read_chance, write_chance) = (read_chances[number], write_chances[number])
@@ -80,15 +77,4 @@ fn peak_of(loads: [ReplicaLoad]) -> F64 {
   var peak = 0.0
   for replica in loads { peak = max(peak, replica.load) }
   peak
-}
-
-// Returns each replica's chance of being in a draw from these candidates.
-fn Plan.chances(self, side: Side, candidates: [Candidate]) -> List<F64> {
-  var weights = List.filled(@roster.names.size, i128(0))
-  for candidate in candidates {
-    for member in @menu(side).groups[candidate.group].iter() { weights[member] += candidate.weight }
-  }
-
-  total = total_weight(candidates)
-  weights.map(weight => F64(weight) / F64(total))
 }

@@ -6,7 +6,7 @@ import ../quorum { Rule }
 import ./balance { Demand }
 import ./capacities { Capacities }
 import ./formula { Formula, are_apart }
-import ./lottery { Candidate, pick }
+import ./lottery { Candidate, pick, total_weight }
 import ./odds { Odds, weight_of }
 
 // A draw makes at most one guess for this many listed groups. A guess takes random numbers and
@@ -46,7 +46,7 @@ fn Menu.positions(self, offer: Offer) -> List<Size> {
 
 // Returns the groups that a pick chooses from, with their weights. The favored groups on offer keep
 // their proportions. If there are none, every group on offer is a candidate.
-pub fn Menu.candidates(self, odds: Odds, offer: Offer) -> List<Candidate> {
+fn Menu.candidates(self, odds: Odds, offer: Offer) -> List<Candidate> {
   require odds.group_count == @groups.size
   claim every each in result { each.group < @groups.size and @offers(offer, each.group) }
   claim if result.is_empty() {
@@ -116,6 +116,18 @@ fn Menu.guess(self, odds: Odds, offer: Offer, edit rng: random.Rng) -> Size? {
   }
 
   none
+}
+
+// Returns each replica's chance of being in a draw. Some group has to be up.
+pub fn Menu.chances(self, odds: Odds, down: BitSet) -> List<F64> {
+  candidates = @candidates(odds, :avoiding(down))
+  var weights = List.filled(@costs.size, i128(0))
+  for candidate in candidates {
+    for member in @groups[candidate.group].iter() { weights[member] += candidate.weight }
+  }
+
+  total = total_weight(candidates)
+  weights.map(weight => F64(weight) / F64(total))
 }
 
 pub fn Menu.demand(self, take down: BitSet) -> Demand {
