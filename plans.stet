@@ -98,7 +98,7 @@ pub fn Plan.retune(edit self, down: [Text]) fails Problem {
 
   down_set = @survivable_set(down)
   @main = best_tuning(@reads, @writes, down_set)
-  @outages = @outages.map(outage => @prepare(outage.own, down_set))
+  @outages = @prepare_all(@outages.map(outage => outage.own), down_set)
 }
 
 // Each side needs a group that's up.
@@ -115,13 +115,6 @@ fn Plan.menu(self, side: Side) -> read Menu {
     :read => @reads
     :write => @writes
   }
-}
-
-// Returns the tuning that draws, reports and listings start from while these replicas are down.
-fn Plan.tuning(self, down: BitSet) -> read Tuning {
-  claim result.is_for(@reads, @writes)
-
-  best_fit(@outages, down) else @main
 }
 
 fn Tuning.odds(self, side: Side) -> read Odds {

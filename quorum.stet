@@ -3,7 +3,8 @@
 
 pub module
 
-part draws, misses, outages, plans, problems, redraws, reports, rules, stoppages
+part draws, fitting, misses, outage_lists, outages, plans, problems, redraws, reports, rules
+part stoppages
 
 import bitset { BitSet }
 import random
@@ -95,7 +96,7 @@ pub fn tune(setup: Setup) -> Plan fails Problem {
   // An empty outage isn't checked, and needn't be, since each side has a group.
   proof can_draw_with_all_up(plan)
   prove every outage in setup.outages { plan.can_draw_both(outage) }
-  plan.outages = plan.prepare_all(outages)
+  plan.outages = plan.prepare_all(outages, BitSet.new())
   plan
 }
 
