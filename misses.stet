@@ -45,9 +45,8 @@ pub fn find_miss(reads: Rule, writes: Rule, max_steps: Size = default_max_steps)
   search_miss(reads, writes, max_steps) catch :too_many_steps(limit) {
     // Votes whose groups can all be listed settle it in any order, if the search goes by those.
     roster = Roster(writes.names())
-    votes =
-      Ranking.of(roster.formula_of(writes), roster.names.size) else fail :too_many_steps(limit)
-    votes.check_steps(none, max_steps)
+    votes = roster.compile(writes).votes else fail :too_many_steps(limit)
+    Ranking(votes).check_steps(none, max_steps)
     swapped = try search_miss(writes, reads, max_steps)
     Miss { read_group: swapped.write_group, write_group: swapped.read_group }
   }
@@ -62,9 +61,8 @@ fn search_miss(reads: Rule, writes: Rule, max_steps: Size) -> Miss? fails Proble
   }
 
   roster = Roster(reads.names()).including(writes.names())
-  read_formula = roster.formula_of(reads)
-  write_formula = roster.formula_of(writes)
-  pair = find_apart(read_formula, write_formula, roster.everyone(), max_steps)
+  (read_rule, write_rule) = (roster.compile(reads), roster.compile(writes))
+  pair = find_apart(read_rule, write_rule, roster.everyone(), max_steps)
   (read_set, write_set) = pair else {
     prove every read_group: List<Text> {
       every write_group: List<Text> {
@@ -82,8 +80,8 @@ fn search_miss(reads: Rule, writes: Rule, max_steps: Size) -> Miss? fails Proble
   miss = Miss { read_group: roster.names_of(read_set), write_group: roster.names_of(write_set) }
 
   // Each set is minimal, and so its names are.
-  proof naming.minimal_in_names(roster, reads, read_formula, read_set, miss.read_group)
-  proof naming.minimal_in_names(roster, writes, write_formula, write_set, miss.write_group)
+  proof naming.minimal_in_names(roster, reads, read_rule.formula, read_set, miss.read_group)
+  proof naming.minimal_in_names(roster, writes, write_rule.formula, write_set, miss.write_group)
   miss
 }
 

@@ -3,13 +3,14 @@
 
 pub module
 
-part draws, fitting, misses, outage_lists, outages, plans, problems, redraws, reports, rules
-part stoppages
+part draws, fitting, menus, misses, outage_lists, outages, plans, problems, redraws, reports
+part rules, stoppages
 
 import bitset { BitSet }
 import random
 import ./core/balance { balance }
 import ./core/capacities { Capacities }
+import ./core/compiled { Compiled }
 import ./core/formula { Formula, are_apart, holds, is_within, more_members_hold }
 import ./core/listing { is_listing, list_minimal }
 import ./core/menu { Menu }
@@ -81,13 +82,10 @@ pub fn tune(setup: Setup) -> Plan fails Problem {
 
   setup.check_numbers()
   roster = Roster(setup.replicas.map(replica => replica.name))
-  read_formula = roster.formula_of(setup.reads)
-  write_formula = roster.formula_of(setup.writes)
+  (read_rule, write_rule) = (roster.compile(setup.reads), roster.compile(setup.writes))
   setup.check_overlap()
-  setup.check_write_steps(read_formula, write_formula)
 
-  reads = setup.menu(:read, roster, read_formula)
-  writes = setup.menu(:write, roster, write_formula)
+  (reads, writes) = setup.menus(roster, read_rule, write_rule)
   outages = distinct_outages(roster, setup.outages)
   main = best_tuning(reads, writes, BitSet.new())
   var plan = Plan { roster, max_group_size: setup.max_group_size, reads, writes, main, outages: [] }
@@ -120,41 +118,6 @@ fn Setup.check_numbers(self) fails Problem {
   for replica in @replicas {
     if replica.capacity < 1 or replica.capacity_for(:write) < 1 { fail :bad_capacity(replica.name) }
   }
-}
-
-// Refuses votes with too many write groups before the read groups take any memory. If there are no
-// read groups, that's the refusal, so it's left for later.
-fn Setup.check_write_steps(self, reads: Formula, writes: Formula) fails Problem {
-  claim if fails { fails Problem.too_many_steps(_) }
-
-  read_votes = Ranking.of(reads, @replicas.size) else return
-  write_votes = Ranking.of(writes, @replicas.size) else return
-  if read_votes.can_finish(0, read_votes.need, @max_group_size else @replicas.size) {
-    write_votes.check_steps(@max_group_size, @max_steps)
-  }
-}
-
-fn Setup.menu(self, side: Side, roster: Roster, formula: Formula) -> Menu fails Problem {
-  proved require roster.translates(if side is :read { @reads } else { @writes }, formula)
-  claim if fails problem {
-    problem is :too_many_steps(_)
-      or problem is :no_groups(named) and named == side and @has_no_groups(side)
-  }
-
-  (rule, share) = match side {
-    :read => (@reads, @read_share)
-    :write => (@writes, 1.0 - @read_share)
-  }
-
-  groups = list_minimal(formula, roster.names.size, @max_group_size, @max_steps)
-  if groups.is_empty() {
-    proof naming.listing_covers_names(roster, rule, formula, @max_group_size, groups)
-    fail :no_groups(side)
-  }
-
-  capacities = @replicas.map(replica => replica.capacity_for(side))
-  costs = capacities.map(capacity => share / F64(capacity))
-  Menu { rule, formula, groups, capacities: Capacities(capacities), costs }
 }
 
 fn Replica.capacity_for(self, side: Side) -> Int {

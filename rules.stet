@@ -102,7 +102,7 @@ pub fn Rule.minimal_groups(
 fn Rule.listing(self, max_group_size: Size?, max_steps: Size) -> (Roster, Formula, List<BitSet>)
     fails Problem {
   roster = Roster(@names())
-  formula = roster.formula_of(self)
-  sets = list_minimal(formula, roster.names.size, max_group_size, max_steps)
-  (roster, formula, sets)
+  compiled = roster.compile(self)
+  sets = list_minimal(compiled, max_group_size, max_steps)
+  (roster, compiled.formula, sets)
 }

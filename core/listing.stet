@@ -2,6 +2,7 @@
 
 import bitset { BitSet }
 import ../quorum { Problem }
+import ./compiled { Compiled }
 import ./formula {
   Formula, count_met, holds, is_minimal_set, is_within, mentions, more_members_hold,
 }
@@ -47,13 +48,22 @@ pub proof fn listing_covers(
   }
 }
 
-// `width` is the number of replicas.
-pub fn list_minimal(formula: Formula, width: Size, max_size: Size?, max_steps: Size) -> List<BitSet>
+pub fn list_minimal(rule: Compiled, max_size: Size?, max_steps: Size) -> List<BitSet>
+    fails Problem {
+  claim if succeeds { is_listing(result, rule.formula, rule.width, max_size) }
+  claim if fails { fails Problem.too_many_steps(_) }
+
+  match rule.votes {
+    some(votes) => Ranking(votes).minimal_groups(max_size, max_steps)
+    none => list_by_parts(rule.formula, rule.width, max_size, max_steps)
+  }
+}
+
+// The general listing, which works for any formula.
+fn list_by_parts(formula: Formula, width: Size, max_size: Size?, max_steps: Size) -> List<BitSet>
     fails Problem {
   claim if succeeds { is_listing(result, formula, width, max_size) }
   claim if fails { fails Problem.too_many_steps(_) }
-
-  if Ranking.of(formula, width) is some(votes) { return votes.minimal_groups(max_size, max_steps) }
 
   var named = BitSet.new(), repeated = BitSet.new()
   find_repeats(formula, edit named, edit repeated)

@@ -2,44 +2,45 @@
 
 import bitset { BitSet }
 import ../quorum { Problem }
+import ./compiled { Compiled }
 import ./formula {
   Formula, are_apart, count_met, holds, is_minimal_set, is_within, more_members_hold,
 }
 import ./knapsack { split_votes }
 import ./ranking { Ranking }
 import ./search { Budget, Goal, Passed, meets, meets_all, meets_none, work_left }
-import ./tally { Tally, votes_of }
+import ./tally { votes_of }
 
 // Returns such a pair of minimal groups, or none if there's no pair within `everyone`.
 pub fn find_apart(
-  first: Formula,
-  second: Formula,
+  rule: Compiled,
+  rival: Compiled,
   everyone: BitSet,
   max_steps: Size,
 ) -> (BitSet, BitSet)? fails Problem {
   claim if succeeds and result is some((a, b)) {
-    is_minimal_set(first, a) and is_minimal_set(second, b) and are_apart(a, b)
+    is_minimal_set(rule.formula, a) and is_minimal_set(rival.formula, b) and are_apart(a, b)
   }
 
   claim if succeeds and result is none {
     every a: BitSet {
-      if holds(first, a) { blocks(a, second, everyone) }
+      if holds(rule.formula, a) { blocks(a, rival.formula, everyone) }
     }
   }
 
   claim if fails { fails Problem.too_many_steps(_) }
 
+  (first, second) = (rule.formula, rival.formula)
   if overlap_by_counting(first, second) { return none }
-  width = everyone.count()
-  if Tally.of(first, width) is some(votes) and Tally.of(second, width) is some(rival_votes) {
+  if rule.votes is some(votes) and rival.votes is some(rival_votes) {
     taken = try split_votes(votes, rival_votes)
-    free = taken.complement(width)
+    free = taken.complement(rule.width)
     if not (first.is_met_by(taken) and second.is_met_by(free)) { panic("the split serves both") }
     return (first.trim(taken), second.trim(free))
   }
 
   start = try Split.of(BitSet.new(), everyone, second)
-  end = try start.search(first, second, width, max_steps)
+  end = try start.search(rule, second, max_steps)
   (first.trim(end.taken), second.trim(end.free))
 }
 
@@ -135,24 +136,26 @@ fn Split.taking(self, number: Size, rival: Formula) -> Split? {
 }
 
 // Takes a group of the formula, or returns none if each one leaves too few for the rival.
-fn Split.search(self, formula: Formula, rival: Formula, width: Size, max_steps: Size) -> Split?
-    fails Problem {
+fn Split.search(self, rule: Compiled, rival: Formula, max_steps: Size) -> Split? fails Problem {
   proved require @leaves_room(rival)
-  claim if succeeds and result is some(end) { end.leaves_room(rival) and holds(formula, end.taken) }
+  claim if succeeds and result is some(end) {
+    end.leaves_room(rival) and holds(rule.formula, end.taken)
+  }
+
   claim if succeeds and result is none {
     every group: BitSet {
-      if is_within(@taken, group) and holds(formula, group) { blocks(group, rival, @free) }
+      if is_within(@taken, group) and holds(rule.formula, group) { blocks(group, rival, @free) }
     }
   }
 
   var budget = Budget(max_steps)
-  ranking =
-    Ranking.of(formula, width) else return @extend(1, [formula], [], :nothing, rival, edit budget)
+  votes = rule.votes else return @extend(1, [rule.formula], [], :nothing, rival, edit budget)
+  ranking = Ranking(votes)
   @take_votes(ranking, 0, ranking.need, rival, edit budget) catch problem {
     // Weighted votes may be written in an order that happens to rule out more groups early.
-    if not ranking.is_weighted() { fail problem }
+    if not votes.is_weighted() { fail problem }
     budget = Budget(max_steps)
-    @extend(1, [formula], [], :nothing, rival, edit budget)
+    @extend(1, [rule.formula], [], :nothing, rival, edit budget)
   }
 }
 

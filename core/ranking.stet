@@ -31,13 +31,13 @@ spec fn members_in(voters: [Voter], group: BitSet) -> Int {
   voters.sum(voter => Int(group.has(voter.number)))
 }
 
-// Returns none if the formula does more than count votes.
-pub fn Ranking.of(formula: Formula, width: Size) -> Ranking? {
-  claim if result is some(ranking) {
-    ranking.voters.size == width and is_count_of(formula, ranking.need, ranking.voters)
+pub fn Ranking.new(tally: Tally) -> Ranking {
+  claim result.need == tally.need and result.voters.size == tally.voters.size
+  claim every group: BitSet {
+    votes_of(result.voters, group) == votes_of(tally.voters, group)
   }
 
-  tally = try Tally.of(formula, width)
+  spec width = tally.voters.size
   spec by_number = tally.voters
   voters = tally.voters.sorted_by(voter => (-voter.votes, voter.place))
   var totals: List<Int> = [0]
@@ -54,7 +54,9 @@ pub fn Ranking.of(formula: Formula, width: Size) -> Ranking? {
   Ranking { need: tally.need, voters, totals }
 }
 
-pub fn Ranking.is_weighted(self) -> Bool { @voters.any(voter => voter.votes > 1) }
+pub fn Ranking.has_group(self, max_size: Size?) -> Bool {
+  @can_finish(0, @need, max_size else @voters.size)
+}
 
 // Whether `room` of the voters from this position on can have `need` votes.
 pub fn Ranking.can_finish(self, at: Size, need: Int, room: Size) -> Bool {

@@ -2,6 +2,7 @@
 
 import bitset { BitSet }
 import ../quorum { Problem, Rule, satisfies }
+import ./compiled { Compiled }
 import ./formula { Formula, holds }
 import ./sizes { is_below, size_below }
 
@@ -49,6 +50,16 @@ pub spec fn Roster.translates(self, rule: Rule, formula: Formula) -> Bool {
       if @agree(set, group) { holds(formula, set) == satisfies(group, rule) }
     }
   }
+}
+
+pub spec fn Roster.compiles(self, rule: Rule, compiled: Compiled) -> Bool {
+  @translates(rule, compiled.formula) and compiled.width == @names.size
+}
+
+pub fn Roster.compile(self, rule: Rule) -> Compiled fails Problem {
+  claim if succeeds { @compiles(rule, result) } else { fails Problem.unknown_replica(_) }
+
+  Compiled(@formula_of(rule), @names.size)
 }
 
 pub fn Roster.formula_of(self, rule: Rule) -> Formula fails Problem {

@@ -46,3 +46,5 @@ pub fn Tally.of(formula: Formula, width: Size) -> Tally? {
 }
 
 pub fn Tally.total(self) -> Int { @voters.sum(voter => voter.votes) }
+
+pub fn Tally.is_weighted(self) -> Bool { @voters.any(voter => voter.votes > 1) }
