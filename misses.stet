@@ -42,51 +42,34 @@ pub fn find_miss(reads: Rule, writes: Rule, max_steps: Size = default_max_steps)
     problem is :too_many_steps(_) | :repeated_replica(_) | :unknown_replica(_)
   }
 
-  search_miss(reads, writes, max_steps) catch :too_many_steps(limit) {
-    // Votes whose groups can all be listed settle it in any order, if the search goes by those.
-    roster = Roster(writes.names())
-    votes = roster.compile(writes).votes else fail :too_many_steps(limit)
-    Ranking(votes).check_steps(none, max_steps)
-    swapped = try search_miss(writes, reads, max_steps)
-    Miss { read_group: swapped.write_group, write_group: swapped.read_group }
+  match settle(reads, writes, max_steps) else fail :too_many_steps(max_steps) {
+    :overlap => none
+    :apart(read_group, write_group) => Miss { read_group, write_group }
   }
 }
 
-// Where it has to search, it goes through the read groups.
-fn search_miss(reads: Rule, writes: Rule, max_steps: Size) -> Miss? fails Problem {
-  claim if succeeds and result is some(miss) { miss.is_allowed_by(reads, writes) }
-  claim if succeeds and result is none { always_overlap(reads, writes) }
-  claim if fails problem {
-    problem is :too_many_steps(_) | :repeated_replica(_) | :unknown_replica(_)
-  }
+// Tries each attempt in turn until one gives a verdict, and returns none if none does. The order
+// decides which pair a caller gets, and each search has all of `max_steps` to itself.
+fn settle(reads: Rule, writes: Rule, max_steps: Size) -> Verdict? fails Problem {
+  claim if succeeds and result is some(verdict) { verdict.is_true(reads, writes) }
+  claim if fails problem { problem is :repeated_replica(_) | :unknown_replica(_) }
 
-  roster = Roster(reads.names()).including(writes.names())
-  (read_rule, write_rule) = (roster.compile(reads), roster.compile(writes))
-  pair = find_apart(read_rule, write_rule, roster.everyone(), max_steps)
-  (read_set, write_set) = pair else {
-    prove every read_group: List<Text> {
-      every write_group: List<Text> {
-        if satisfies(read_group, reads) and satisfies(write_group, writes) {
-          overlap(read_group, write_group)
-        }
-      }
-    } by {
-      prove not are_apart(roster.known(read_group), roster.known(write_group))
-    }
+  rivals = Rivals(reads, writes)
 
-    return none
-  }
-
-  miss = Miss { read_group: roster.names_of(read_set), write_group: roster.names_of(write_set) }
-
-  // Each set is minimal, and so its names are.
-  proof naming.minimal_in_names(roster, reads, read_rule.formula, read_set, miss.read_group)
-  proof naming.minimal_in_names(roster, writes, write_rule.formula, write_set, miss.write_group)
-  miss
+  // Rules that are laid out alike usually need no search, however many groups they have.
+  rivals.count_parts()
+    // Nor do two rules of votes, and those always get their verdict here.
+    else rivals.divide_votes()
+    // Reads that only count votes are searched by replica, so that their order doesn't matter.
+    else rivals.search_first_by_votes(max_steps)
+    // Any reads can be searched as they're written. For votes, that order may just be luckier.
+    else rivals.search_first_by_parts(max_steps)
+    // The reads have too many groups, but the writes may be votes with few.
+    else rivals.search_second_by_votes(max_steps)
 }
 
-// Only the search can pass the rules, since it covers the groups over the size limit too. But it
-// may run out of steps among those, so then each side's list is tried against the other's rule.
+// Only `settle` can pass the rules, since it covers the groups over the size limit too. But it may
+// run out of steps among those, so then each side's list is tried against the other's rule.
 fn Setup.check_overlap(self) fails Problem {
   claim if succeeds { always_overlap(@reads, @writes) }
   claim if fails Problem.groups_miss(miss) { miss.is_allowed_by(@reads, @writes) }
@@ -100,19 +83,14 @@ fn Setup.check_overlap(self) fails Problem {
     if any_misses(groups, @reads) { fails problem and problem.is_pair_or_bad_input() }
   }
 
-  found = find_miss(@reads, @writes, @max_steps) catch :too_many_steps(limit) {
-    if @find_listed_miss(@reads, @writes) is some((read_group, write_group)) {
-      fail :groups_miss(Miss { read_group, write_group })
-    }
-
-    if @find_listed_miss(@writes, @reads) is some((write_group, read_group)) {
-      fail :groups_miss(Miss { read_group, write_group })
-    }
-
-    fail :too_many_steps(limit)
+  verdict = settle(@reads, @writes, @max_steps)
+    else @try_listed(@reads, @writes)
+    else @try_listed(@writes, @reads)?.swapped()
+    else fail :too_many_steps(@max_steps)
+  if verdict is :apart(read_group, write_group) {
+    fail :groups_miss(Miss { read_group, write_group })
   }
 
-  if found is some(miss) { fail :groups_miss(miss) }
   proof overlap_leaves_no_miss(@reads, @writes)
 }
 
@@ -125,68 +103,4 @@ proof fn overlap_leaves_no_miss(reads: Rule, writes: Rule) {
         and if lists_minimal(groups, writes, limit) { not any_misses(groups, reads) }
     }
   }
-}
-
-// Returns a listed group of the rule, and a minimal group of the rival that it misses. Returns none
-// if there's no such pair, or the rule can't be listed.
-fn Setup.find_listed_miss(self, rule: Rule, rival: Rule) -> (List<Text>, List<Text>)?
-    fails Problem {
-  claim if succeeds and result is some((group, other)) {
-    is_minimal_for(group, rule) and is_minimal_for(other, rival) and not overlap(group, other)
-  }
-
-  claim if succeeds
-      and result is none
-      and rule.minimal_groups(@max_group_size, @max_steps) returns groups {
-    not any_misses(groups, rival)
-  }
-
-  claim if fails problem { problem is :repeated_replica(_) | :unknown_replica(_) }
-
-  (own, own_formula, sets) = rule.listing(@max_group_size, @max_steps) catch :too_many_steps(_) {
-    return none
-  }
-
-  roster = own.including(rival.names())
-  formula = roster.formula_of(rival)
-  for at, set in sets {
-    invariant every before in sets[..at] {
-      not holds(formula, before.complement(roster.names.size))
-    }
-
-    free = set.complement(roster.names.size)
-    if formula.is_met_by(free) {
-      needed = formula.trim(free)
-      (group, other) = (own.names_of(set), roster.names_of(needed))
-
-      // Each set is minimal, and so its names are.
-      proof naming.minimal_in_names(own, rule, own_formula, set, group)
-      proof naming.minimal_in_names(roster, rival, formula, needed, other)
-      return (group, other)
-    }
-  }
-
-  // Any group within the limit has a listed one inside it, which leaves too few for the rival.
-  prove every group: List<Text> {
-    every other: List<Text> {
-      if satisfies(group, rule)
-          and is_within_limit(group, @max_group_size)
-          and satisfies(other, rival) {
-        overlap(group, other)
-      }
-    }
-  } by {
-    naming.listing_covers_names(own, rule, own_formula, @max_group_size, sets)
-    prove holds(formula, roster.known(other))
-    prove every set in sets {
-      if is_within(set, own.known(group)) { overlap(group, other) }
-    } by {
-      prove not holds(formula, set.complement(roster.names.size))
-      if not overlap(group, other) {
-        more_members_hold(formula, roster.known(other), set.complement(roster.names.size))
-      }
-    }
-  }
-
-  none
 }

@@ -3,23 +3,25 @@
 
 pub module
 
-part draws, fitting, menus, misses, outage_lists, outages, plans, problems, redraws, reports
-part rules, stoppages
+part attempts, draws, fitting, menus, misses, outage_lists, outages, plans, problems, redraws
+part reports, rules, stoppages
 
 import bitset { BitSet }
 import random
 import ./core/balance { balance }
 import ./core/capacities { Capacities }
 import ./core/compiled { Compiled }
+import ./core/counting { overlap_by_counting }
 import ./core/formula { Formula, are_apart, holds, is_within, more_members_hold }
+import ./core/knapsack { split_votes }
 import ./core/listing { is_listing, list_minimal }
 import ./core/menu { Menu }
 import ./core/naming
 import ./core/odds { Odds }
-import ./core/overlap { find_apart }
 import ./core/probability as exact
 import ./core/ranking { Ranking }
 import ./core/roster { Roster }
+import ./core/split { Split, is_answer, search_parts, search_votes }
 import ./core/stand_ins { closest_groups }
 
 // This is enough for majorities of 23 replicas, which have 1.35 million groups on each side.

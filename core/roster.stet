@@ -128,12 +128,6 @@ pub fn Roster.set_of(self, group: [Text]) -> BitSet fails Problem {
   set
 }
 
-pub fn Roster.everyone(self) -> BitSet {
-  claim every number: Int { result.has(number) == (0 <= number < @names.size) }
-
-  BitSet.new().complement(@names.size)
-}
-
 // Returns the set of the group's members that are on the roster. Only proofs use it, to carry what
 // holds of every set over to every group.
 pub fn Roster.known(self, group: [Text]) -> BitSet {

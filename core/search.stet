@@ -1,5 +1,6 @@
-// What the two searches share. Both build a group by going through a threshold's parts in order,
-// and either meeting each part or passing over it.
+// What the general listing and the general search for a miss share. Both build a group by going
+// through a threshold's parts in order, and either meeting each part or passing over it. Their
+// counterparts for votes only use the budget.
 
 import bitset { BitSet }
 import ../quorum { Problem }

@@ -1,5 +1,5 @@
-// Formulas that only count the votes of replicas. The general searches would take those one at a
-// time, in the order that they're written, so they're added up for each replica first.
+// Formulas that only count the votes of replicas. The general listing and search would take those
+// one at a time, as they're written, so they're added up for each replica first.
 
 import bitset { BitSet }
 import ./formula { Formula, holds }
