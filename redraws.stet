@@ -49,7 +49,7 @@ pub fn Plan.redraw(
 
   var kept = copy earlier
   kept.remove_all(down_set)
-  closest = BitSet.of(closest_groups(menu.groups, kept, earlier.count(), down_set))
+  closest = closest_groups(menu.groups, kept, earlier.count(), down_set)
   at = menu.draw(@tuning(down_set).odds(side), :among(closest, kept), edit rng)
     else fail @reason_for_no_group(side, down, down_set)
   chosen = menu.groups[at]

@@ -34,16 +34,6 @@ pub fn Menu.offers(self, offer: Offer, at: Size) -> Bool {
   }
 }
 
-fn Menu.positions(self, offer: Offer) -> List<Size> {
-  if offer is :among(positions, _) { return positions.list() }
-  var found = List<Size>()
-  for at in 0..@groups.size {
-    if @offers(offer, at) { found.push(at) }
-  }
-
-  found
-}
-
 // Returns the groups that a pick chooses from, with their weights. The favored groups on offer keep
 // their proportions. If there are none, every group on offer is a candidate.
 fn Menu.candidates(self, odds: Odds, offer: Offer) -> List<Candidate> {
@@ -69,17 +59,36 @@ fn Menu.candidates(self, odds: Odds, offer: Offer) -> List<Candidate> {
     if @offers(offer, each.group) { favored.push(each) }
   }
 
-  if not favored.is_empty() { return favored }
-  @positions(offer).map(at => Candidate { group: at, weight: @fallback_weight(offer, at) })
+  if favored.is_empty() { @fallbacks(offer) } else { favored }
+}
+
+// Returns every group on offer, in the list's order.
+fn Menu.fallbacks(self, offer: Offer) -> List<Candidate> {
+  claim every each in result { each.group < @groups.size and @offers(offer, each.group) }
+  claim if result.is_empty() {
+    every at in 0..@groups.size { not @offers(offer, at) }
+  }
+
+  var found = List<Candidate>()
+  match offer {
+    :avoiding(down) => for at, group in @groups {
+      if not group.has_any(down) { found.push(@fallback(offer, at)) }
+    }
+    :among(positions, _) => for at in positions.list() { found.push(@fallback(offer, at)) }
+  }
+
+  found
 }
 
 // When every group on offer has a probability of zero, each goes by the capacity of its slowest
 // member that has yet to be asked.
-fn Menu.fallback_weight(self, offer: Offer, at: Size) -> Int {
-  match offer {
+inline fn Menu.fallback(self, offer: Offer, at: Size) -> Candidate {
+  weight = match offer {
     :avoiding(_) => @capacities.slowest(@groups[at])
     :among(_, kept) => @capacities.slowest(@groups[at], ignored: kept)
   }
+
+  Candidate { group: at, weight }
 }
 
 // Returns the position of one of the candidates, by its weight, or none if nothing is on offer.
@@ -112,7 +121,7 @@ fn Menu.guess(self, odds: Odds, offer: Offer, edit rng: random.Rng) -> Size? {
   ceiling = @capacities.ceiling(@formula, down)
   for _ in 0..guesses {
     at = Size(rng.below(@groups.size))
-    if @offers(offer, at) and rng.below(ceiling) < @fallback_weight(offer, at) { return at }
+    if @offers(offer, at) and rng.below(ceiling) < @fallback(offer, at).weight { return at }
   }
 
   none

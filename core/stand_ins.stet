@@ -5,22 +5,22 @@ import ./formula { are_apart }
 
 // Returns the positions of the groups that are up, and closest to the earlier group. `kept` has
 // those of its members that are up, and `earlier_size` counts them all.
-pub fn closest_groups(
-  groups: [BitSet],
-  kept: BitSet,
-  earlier_size: Size,
-  down: BitSet,
-) -> List<Size> {
-  claim every at in result { at < groups.size and are_apart(groups[at], down) }
-  claim if result.is_empty() {
-    every group in groups { group.has_any(down) }
+pub fn closest_groups(groups: [BitSet], kept: BitSet, earlier_size: Size, down: BitSet) -> BitSet {
+  claim every at: Int {
+    if result.has(at) { 0 <= at < groups.size and are_apart(groups[at], down) }
   }
 
-  var closest = List<Size>(), least = Int.max_value()
+  claim (any at in 0..groups.size { result.has(at) })
+    or every group in groups { group.has_any(down) }
+
+  var closest = BitSet.new(), least = Int.max_value()
   for at, group in groups {
-    invariant if closest.is_empty() {
-      least == Int.max_value() and every done in groups[..at] { done.has_any(down) }
+    invariant every number: Int {
+      if closest.has(number) { 0 <= number < at and are_apart(groups[number], down) }
     }
+
+    invariant (any done in 0..at { closest.has(done) })
+      or least == Int.max_value() and every done in groups[..at] { done.has_any(down) }
 
     if group.has_any(down) { continue }
     distance = distance_to(group, kept, earlier_size)
@@ -29,7 +29,7 @@ pub fn closest_groups(
       least = distance
     }
 
-    if distance == least { closest.push(at) }
+    if distance == least { closest.add(at) }
   }
 
   closest
