@@ -42,12 +42,6 @@ spec fn Rivals.bear_out(self, attempt: Verdict?) -> Bool {
   if attempt is some(verdict) { verdict.is_true(@first_rule, @second_rule) }
 }
 
-fn Rivals.count_parts(self) -> Verdict? {
-  claim @bear_out(result)
-
-  if overlap_by_counting(@first.formula, @second.formula) { @verdict_of(none) } else { none }
-}
-
 fn Rivals.divide_votes(self) -> Verdict? {
   claim @bear_out(result)
 

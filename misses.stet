@@ -54,12 +54,12 @@ fn settle(reads: Rule, writes: Rule, max_steps: Size) -> Verdict? fails Problem 
   claim if succeeds and result is some(verdict) { verdict.is_true(reads, writes) }
   claim if fails problem { problem is :repeated_replica(_) | :unknown_replica(_) }
 
+  // Rules that are laid out alike usually need no search, however many groups they have.
+  if overlap_by_counting(reads, writes) { return :overlap }
   rivals = Rivals(reads, writes)
 
-  // Rules that are laid out alike usually need no search, however many groups they have.
-  rivals.count_parts()
-    // Nor do two rules of votes, and those always get their verdict here.
-    else rivals.divide_votes()
+  // Nor do two rules of votes, and those always get their verdict here.
+  rivals.divide_votes()
     // Reads that only count votes are searched by replica, so that their order doesn't matter.
     else rivals.search_first_by_votes(max_steps)
     // Any reads can be searched as they're written. For votes, that order may just be luckier.

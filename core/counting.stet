@@ -1,39 +1,42 @@
-// Shows that two formulas overlap by counting their parts, with no search.
+// Shows that two rules overlap by counting their parts, with no search.
 
-import bitset { BitSet }
-import ./formula { Formula, are_apart, holds }
+import ../quorum { Rule, always_overlap, overlap, satisfies }
 
-// Whether the formulas need more parts between them than two separate groups could meet. It pairs
-// the parts by position, which settles most rules that are laid out alike, however many groups they
+// Whether the rules need more parts between them than two separate groups could meet. It pairs the
+// parts by position, which settles most rules that are laid out alike, however many groups they
 // have. False only means that it can't tell.
-pub fn overlap_by_counting(first: Formula, second: Formula) -> Bool {
-  claim if result {
-    every a: BitSet {
-      every b: BitSet {
-        if holds(first, a) and holds(second, b) { not are_apart(a, b) }
+pub fn overlap_by_counting(first: Rule, second: Rule) -> Bool {
+  claim if result { always_overlap(first, second) }
+
+  if first is :replica(one) and second is :replica(other) { return one == other }
+  (need, parts) = threshold_of(first) else return false
+  (rival_need, rivals) = threshold_of(second) else return false
+  if parts.size != rivals.size { return false }
+
+  var most_met = 0
+  for at, part in parts {
+    invariant every a: List<Text> {
+      every b: List<Text> {
+        if not overlap(a, b) {
+          parts[..at].count(each => satisfies(a, each))
+              + rivals[..at].count(each => satisfies(b, each))
+            <= most_met
+        }
       }
     }
+
+    most_met += if overlap_by_counting(part, rivals[at]) { 1 } else { 2 }
   }
 
-  match (first, second) {
-    (:member(one), :member(other)) => one == other
-    (:threshold(need, parts), :threshold(rival_need, rivals)) if parts.size == rivals.size => {
-      var most_met = 0
-      for at, part in parts {
-        invariant every a: BitSet {
-          every b: BitSet {
-            if are_apart(a, b) {
-              parts[..at].count(each => holds(each, a)) + rivals[..at].count(each => holds(each, b))
-                <= most_met
-            }
-          }
-        }
+  i128(need) + rival_need > most_met
+}
 
-        most_met += if overlap_by_counting(part, rivals[at]) { 1 } else { 2 }
-      }
-
-      i128(need) + rival_need > most_met
-    }
-    else => false
+// Returns how many of its parts the rule needs, and the parts, or none if it's just a replica.
+fn threshold_of(rule: Rule) -> (Int, [Rule])? {
+  match rule {
+    :replica(_) => none
+    :all_of(parts) => (parts.size, parts)
+    :any_of(parts) => (1, parts)
+    :at_least(need, parts) => (need, parts)
   }
 }
