@@ -14,7 +14,7 @@ pub fn Capacities.new(take by_number: List<Int>) -> Capacities {
 
 // Returns the least capacity among the group's members that aren't `ignored`. Groups that have no
 // such member all get the same.
-pub fn Capacities.slowest(self, group: BitSet, ignored: BitSet = BitSet.new()) -> Int {
+pub fn Capacities.slowest(self, group: BitSet, ignored: BitSet) -> Int {
   var least = Int.max_value()
   for member in group.iter() {
     if not ignored.has(member) { least = min(least, @by_number[member]) }

@@ -11,7 +11,7 @@ import ./odds { Odds, weight_of }
 
 // A draw makes at most one guess for this many listed groups. A guess takes random numbers and
 // jumps to its group, so it costs several times as much as passing one in order. With this few,
-// guesses that all fail take about as long as going through the list. A shorter list gets none.
+// guesses that all fail take less time than going through the list. A shorter list gets none.
 const groups_per_guess = 16
 
 // A replica's cost is its load if all of this side's requests went to it.
@@ -27,7 +27,14 @@ pub data Menu {
 // redraw is offered the groups at some positions, and keeps some members, which aren't asked again.
 pub type Offer = avoiding(read BitSet) | among(read BitSet, read BitSet)
 
-pub fn Menu.offers(self, offer: Offer, at: Size) -> Bool {
+pub spec fn Menu.is_on_offer(self, offer: Offer, at: Int) -> Bool {
+  0 <= at < @groups.size and match offer {
+    :avoiding(down) => are_apart(@groups[at], down)
+    :among(positions, _) => positions.has(at)
+  }
+}
+
+fn Menu.offers(self, offer: Offer, at: Size) -> Bool {
   match offer {
     :avoiding(down) => not @groups[at].has_any(down)
     :among(positions, _) => positions.has(at)
@@ -38,14 +45,14 @@ pub fn Menu.offers(self, offer: Offer, at: Size) -> Bool {
 // their proportions. If there are none, every group on offer is a candidate.
 fn Menu.candidates(self, odds: Odds, offer: Offer) -> List<Candidate> {
   require odds.group_count == @groups.size
-  claim every each in result { each.group < @groups.size and @offers(offer, each.group) }
+  claim every each in result { @is_on_offer(offer, each.group) }
   claim if result.is_empty() {
-    every at in 0..@groups.size { not @offers(offer, at) }
+    every at in 0..@groups.size { not @is_on_offer(offer, at) }
   }
 
-  claim if any each in odds.favored { @offers(offer, each.group) } {
+  claim if any each in odds.favored { @is_on_offer(offer, each.group) } {
     every at in 0..@groups.size {
-      weight_of(result, at) == if @offers(offer, at) { odds.units_of(at) } else { 0 }
+      weight_of(result, at) == if @is_on_offer(offer, at) { odds.units_of(at) } else { 0 }
     }
   }
 
@@ -53,28 +60,24 @@ fn Menu.candidates(self, odds: Odds, offer: Offer) -> List<Candidate> {
   for done, each in odds.favored {
     invariant every at in 0..@groups.size {
       weight_of(favored, at)
-        == if @offers(offer, at) { weight_of(odds.favored[..done], at) } else { 0 }
+        == if @is_on_offer(offer, at) { weight_of(odds.favored[..done], at) } else { 0 }
     }
 
     if @offers(offer, each.group) { favored.push(each) }
   }
 
-  if favored.is_empty() { @fallbacks(offer) } else { favored }
+  if not favored.is_empty() { return favored }
+  match offer {
+    :avoiding(down) => @fallbacks_avoiding(down)
+    :among(positions, kept) => positions.list().map(at => @fallback(at, kept))
+  }
 }
 
-// Returns every group on offer, in the list's order.
-fn Menu.fallbacks(self, offer: Offer) -> List<Candidate> {
-  claim every each in result { each.group < @groups.size and @offers(offer, each.group) }
-  claim if result.is_empty() {
-    every at in 0..@groups.size { not @offers(offer, at) }
-  }
-
+// This may go through millions of groups, and the loop is quicker in a function of its own.
+fn Menu.fallbacks_avoiding(self, down: BitSet) -> List<Candidate> {
   var found = List<Candidate>()
-  match offer {
-    :avoiding(down) => for at, group in @groups {
-      if not group.has_any(down) { found.push(@fallback(offer, at)) }
-    }
-    :among(positions, _) => for at in positions.list() { found.push(@fallback(offer, at)) }
+  for at, group in @groups {
+    if not group.has_any(down) { found.push(@fallback(at)) }
   }
 
   found
@@ -82,26 +85,21 @@ fn Menu.fallbacks(self, offer: Offer) -> List<Candidate> {
 
 // When every group on offer has a probability of zero, each goes by the capacity of its slowest
 // member that has yet to be asked.
-inline fn Menu.fallback(self, offer: Offer, at: Size) -> Candidate {
-  weight = match offer {
-    :avoiding(_) => @capacities.slowest(@groups[at])
-    :among(_, kept) => @capacities.slowest(@groups[at], ignored: kept)
-  }
-
-  Candidate { group: at, weight }
+fn Menu.fallback(self, at: Size, kept: BitSet = BitSet.new()) -> Candidate {
+  Candidate { group: at, weight: @capacities.slowest(@groups[at], ignored: kept) }
 }
 
 // Returns the position of one of the candidates, by its weight, or none if nothing is on offer.
 pub fn Menu.draw(self, odds: Odds, offer: Offer, edit rng: random.Rng) -> Size? {
   require odds.group_count == @groups.size
-  claim if result is some(at) { at < @groups.size and @offers(offer, at) }
+  claim if result is some(at) { @is_on_offer(offer, at) }
   claim if result is none {
-    every at in 0..@groups.size { not @offers(offer, at) }
+    every at in 0..@groups.size { not @is_on_offer(offer, at) }
   }
 
   // A group that tuning left out is only drawn when none of the others is on offer.
   claim if result is some(at) and odds.units_of(at) == 0 {
-    every other in 0..@groups.size { odds.units_of(other) == 0 or not @offers(offer, other) }
+    every other in 0..@groups.size { odds.units_of(other) == 0 or not @is_on_offer(offer, other) }
   }
 
   if @guess(odds, offer, edit rng) is some(at) { return at }
@@ -121,7 +119,7 @@ fn Menu.guess(self, odds: Odds, offer: Offer, edit rng: random.Rng) -> Size? {
   ceiling = @capacities.ceiling(@formula, down)
   for _ in 0..guesses {
     at = Size(rng.below(@groups.size))
-    if @offers(offer, at) and rng.below(ceiling) < @fallback(offer, at).weight { return at }
+    if @offers(offer, at) and rng.below(ceiling) < @fallback(at).weight { return at }
   }
 
   none
