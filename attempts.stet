@@ -151,11 +151,9 @@ fn Setup.try_listed(self, rule: Rule, rival: Rule) -> Verdict? fails Problem {
     }
   } by {
     naming.listing_covers_names(own, rule, own_formula, @max_group_size, sets)
-    prove holds(formula, roster.known(other))
     prove every set in sets {
       if is_within(set, own.known(group)) { overlap(group, other) }
     } by {
-      prove not holds(formula, set.complement(roster.names.size))
       if not overlap(group, other) {
         more_members_hold(formula, roster.known(other), set.complement(roster.names.size))
       }

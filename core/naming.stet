@@ -33,7 +33,6 @@ pub proof fn listing_in_names(
   prove every at, group in groups {
     every before in 0..at { not have_same_members(groups[before], group) }
   } by {
-    prove not are_same(sets[before], sets[at])
     same_in_names(roster, sets[before], groups[before], sets[at], group)
   }
 

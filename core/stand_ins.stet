@@ -15,10 +15,6 @@ pub fn closest_groups(groups: [BitSet], kept: BitSet, earlier_size: Size, down: 
 
   var closest = BitSet.new(), least = Int.max_value()
   for at, group in groups {
-    invariant every number: Int {
-      if closest.has(number) { 0 <= number < at and are_apart(groups[number], down) }
-    }
-
     invariant (any done in 0..at { closest.has(done) })
       or least == Int.max_value() and every done in groups[..at] { done.has_any(down) }
 
