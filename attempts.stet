@@ -71,6 +71,7 @@ fn Rivals.search_first_by_parts(self, max_steps: Size) -> Verdict? {
 }
 
 // This only suits votes whose groups can all be listed, and then it can't run out of steps.
+// It compiles the rules again, since the order of the roster decides which pair is given.
 fn Rivals.search_second_by_votes(self, max_steps: Size) -> Verdict? fails Problem {
   claim if succeeds { @bear_out(result) }
   claim if fails problem { problem is :repeated_replica(_) | :unknown_replica(_) }
